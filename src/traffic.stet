@@ -1,0 +1,113 @@
+// The drivers, and how they choose their routes. No count of cars is stored: each is taken from the
+// drivers' routes when it's needed, so none can go stale.
+import ./roads { Junction, Road }
+import ./routes { Route, duration }
+
+// How many drivers reconsider their routes at each step.
+const drivers_per_step = 4
+
+pub data Journey { home: Junction, work: Junction }
+pub data Driver { journey: Journey, route: Route }
+
+// There's no open route for this journey.
+pub data CutOff { journey: Journey }
+
+pub type Traffic {
+  pub readonly roads: List<Road>,
+  pub readonly drivers: List<Driver> = [],
+  pub readonly closed: List<Size> = [],
+  // The driver who reconsiders next. They take turns.
+  turn: Size = 0,
+}
+  // Nobody is cut off.
+  claim every driver in @drivers { driver.can_get_to_work(@roads, @closed) }
+
+spec fn Driver.can_get_to_work(self, roads: [Road], closed: [Size]) -> Bool {
+  @route.leads(roads, closed, @journey.home, @journey.work)
+}
+
+// The drivers set out one at a time, each by the route that's quickest just then.
+pub fn Traffic.new(take roads: List<Road>, journeys: [Journey]) -> Traffic {
+  var drivers = List<Driver>()
+  for journey in journeys {
+    invariant every driver in drivers { driver.can_get_to_work(roads, []) }
+
+    times = times_for(roads, drivers, [])
+    trip = routes.quickest(roads, [], times, journey.home, journey.work)
+      else fail CutOff { journey }
+    drivers.push(Driver { journey, route: trip.route })
+  }
+
+  Traffic { roads, drivers }
+}
+
+// The time that each road would take a driver who is now on `own_roads`. He's already counted on
+// those, and would be one more car on any other.
+fn times_for(roads: [Road], drivers: [Driver], own_roads: [Size]) -> List<Int> {
+  claim result.size == roads.size
+  claim every i, road in roads {
+    result[i] == road.seconds(count_cars(drivers, i) + Int(not own_roads.has(i)))
+  }
+
+  List.filled_by(
+    roads.size,
+    i => roads[i].seconds(count_cars(drivers, i) + Int(not own_roads.has(i))),
+  )
+}
+
+fn count_cars(drivers: [Driver], road: Size) -> Int {
+  drivers.count(driver => driver.route.roads.has(road))
+}
+
+pub fn Traffic.cars_on(self, road: Size) -> Int { count_cars(@drivers, road) }
+
+pub fn Traffic.road_seconds(self, road: Size) -> Int { @roads[road].seconds(@cars_on(road)) }
+
+pub fn Traffic.journey_seconds(self, driver: Size) -> Int {
+  @drivers[driver].route.roads.sum(road => @road_seconds(road))
+}
+
+pub fn Traffic.total_seconds(self) -> Int {
+  var total = 0
+  for driver in 0..@drivers.size { total += @journey_seconds(driver) }
+  total
+}
+
+// Returns the driver's quickest route, if it's strictly quicker than the one that he's on.
+pub fn Traffic.quicker_route(self, driver: Size) -> Route? {
+  claim if result is some(route) {
+    Driver { ..@drivers[driver], route }.can_get_to_work(@roads, @closed)
+  }
+
+  Driver { journey, route } = @drivers[driver]
+  times = times_for(@roads, @drivers, route.roads)
+  trip = routes.quickest(@roads, @closed, times, journey.home, journey.work)
+    else panic("a driver always has a route")
+  if trip.seconds < @journey_seconds(driver) { trip.route } else { none }
+}
+
+fn Traffic.reconsider(edit self, driver: Size) {
+  if @quicker_route(driver) is some(route) { @drivers[driver].route = route }
+}
+
+// A few drivers reconsider, one after another, so that each sees what the last one did.
+pub fn Traffic.step(edit self) {
+  for _ in 0..min(drivers_per_step, @drivers.size) {
+    @reconsider(@turn)
+    @turn = (@turn + 1) % @drivers.size
+  }
+}
+
+pub fn Traffic.is_settled(self) -> Bool {
+  for driver in 0..@drivers.size {
+    if @quicker_route(driver) is not none { return false }
+  }
+
+  true
+}
+
+// This ends because each change lowers Rosenthal's potential by the time that the driver saves.
+// That's the sum of what every road would take with one car, two cars and so on up to its count.
+pub fn Traffic.settle(edit self) {
+  while not @is_settled() { @step() }
+}

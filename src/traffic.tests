@@ -1,0 +1,82 @@
+import random
+
+// Braess's network. The lanes and the alley, road 4, make a zigzag from 0 to 7.
+const diamond: List<Road> = [
+  Road { from: 0, to: 1, kind: :lane },
+  Road { from: 1, to: 7, kind: :avenue },
+  Road { from: 0, to: 6, kind: :avenue },
+  Road { from: 6, to: 7, kind: :lane },
+  Road { from: 1, to: 6, kind: :alley },
+]
+
+fn commuters(count: Size) -> List<Journey> { List.filled(count, Journey { home: 0, work: 7 }) }
+
+fn settled(roads: [Road], journeys: [Journey]) -> Traffic {
+  var traffic = Traffic.new(roads, journeys)
+  traffic.settle()
+  traffic
+}
+
+// A three by two grid of random roads, with random journeys across it.
+fn random_traffic(seed: u32) -> Traffic {
+  var rng = random.new(seed)
+  junctions: List<Junction> = [0, 1, 2, 6, 7, 8]
+  ends: List<(Junction, Junction)> = [(0, 1), (1, 2), (6, 7), (7, 8), (0, 6), (1, 7), (2, 8)]
+  var roads = List<Road>(), journeys = List<Journey>()
+  for (from, to) in ends {
+    roads.push(Road { from, to, kind: roads.Kind.all[rng.below(4)] })
+  }
+
+  for _ in 0..rng.below(60) {
+    journeys.push(Journey { home: junctions[rng.below(2)], work: junctions[rng.below(6)] })
+  }
+
+  Traffic.new(roads, journeys)
+}
+
+// Rosenthal's potential.
+fn Traffic.potential(self) -> Int {
+  var total = 0
+  for index, road in @roads {
+    for cars in 1..=@cars_on(index) { total += road.seconds(cars) }
+  }
+
+  total
+}
+
+test "without the alley, drivers split evenly between the two ways" {
+  traffic = settled(diamond[..4], commuters(60))
+  expect traffic.cars_on(each(0..4)) == 30
+  expect traffic.journey_seconds(0) == 320 + 570 and traffic.total_seconds() == 60 * 890
+}
+
+test "the alley makes every journey longer" {
+  traffic = settled(diamond, commuters(60))
+  for driver in 0..60 { expect traffic.journey_seconds(driver) > 1000 }
+}
+
+test "a driver counts his own car, and doesn't move for a tie" {
+  twins: List<Road> = [Road { from: 0, to: 7, kind: :lane }, Road { from: 0, to: 7, kind: :lane }]
+  var traffic = Traffic.new(twins, commuters(3))
+  expect traffic.road_seconds(0) == 40 and traffic.road_seconds(1) == 30
+  before = traffic.drivers
+  traffic.step()
+  expect traffic.is_settled() and traffic.drivers == before
+}
+
+test "a journey with no road is refused" {
+  expect Traffic.new(diamond[..1], commuters(1)) fails CutOff { .. }
+}
+
+test "each change lowers the potential by what the driver saves, so traffic settles" (seed: u32) {
+  var traffic = random_traffic(seed)
+  for driver in 0..traffic.drivers.size {
+    before = traffic
+    traffic.reconsider(driver)
+    saved = before.journey_seconds(driver) - traffic.journey_seconds(driver)
+    expect before.potential() - traffic.potential() == saved
+    expect saved > 0 or traffic.drivers == before.drivers
+  }
+
+  traffic.settle()
+}
