@@ -61,13 +61,21 @@ fn count_cars(drivers: [Driver], road: Size) -> Int {
 
 pub fn Traffic.cars_on(self, road: Size) -> Int { count_cars(@drivers, road) }
 
-pub fn Traffic.road_seconds(self, road: Size) -> Int { @roads[road].seconds(@cars_on(road)) }
+pub fn Traffic.road_seconds(self, road: Size) -> Int {
+  claim result == road_time(@roads, @drivers, road)
+
+  @roads[road].seconds(@cars_on(road))
+}
 
 pub fn Traffic.journey_seconds(self, driver: Size) -> Int {
+  claim result == journey_time(@roads, @drivers, driver)
+
   @drivers[driver].route.roads.sum(road => @road_seconds(road))
 }
 
 pub fn Traffic.total_seconds(self) -> Int {
+  claim result == range_list(0, @drivers.size).sum(driver => journey_time(@roads, @drivers, driver))
+
   var total = 0
   for driver in 0..@drivers.size { total += @journey_seconds(driver) }
   total
@@ -75,18 +83,30 @@ pub fn Traffic.total_seconds(self) -> Int {
 
 // Returns the driver's quickest route, if it's strictly quicker than the one that he's on.
 pub fn Traffic.quicker_route(self, driver: Size) -> Route? {
-  claim if result is some(route) {
-    Driver { ..@drivers[driver], route }.can_get_to_work(@roads, @closed)
+  claim if result is some(route) { @would_gain(driver, route) }
+  claim if result is none {
+    every route: Route { not @would_gain(driver, route) }
   }
 
-  Driver { journey, route } = @drivers[driver]
-  times = times_for(@roads, @drivers, route.roads)
+  journey = @drivers[driver].journey
+  times = times_for(@roads, @drivers, @drivers[driver].route.roads)
+  prove every route: Route {
+    duration(route.roads, times) == journey_time(@roads, rerouted(@drivers, driver, route), driver)
+  } by {
+    own_car_is_counted(@roads, @drivers, driver, times, route)
+  }
+
   trip = routes.quickest(@roads, @closed, times, journey.home, journey.work)
     else panic("a driver always has a route")
   if trip.seconds < @journey_seconds(driver) { trip.route } else { none }
 }
 
 fn Traffic.reconsider(edit self, driver: Size) {
+  // He stays as he is, or else he alone moves and his journey really is quicker afterward.
+  claim @drivers == old @drivers
+    or (@drivers == rerouted(old @drivers, driver, @drivers[driver].route)
+      and journey_time(@roads, @drivers, driver) < journey_time(@roads, old @drivers, driver))
+
   if @quicker_route(driver) is some(route) { @drivers[driver].route = route }
 }
 
@@ -99,6 +119,12 @@ pub fn Traffic.step(edit self) {
 }
 
 pub fn Traffic.is_settled(self) -> Bool {
+  claim if result {
+    every driver in 0..@drivers.size {
+      every route: Route { not @would_gain(driver, route) }
+    }
+  }
+
   for driver in 0..@drivers.size {
     if @quicker_route(driver) is not none { return false }
   }
@@ -110,4 +136,61 @@ pub fn Traffic.is_settled(self) -> Bool {
 // That's the sum of what every road would take with one car, two cars and so on up to its count.
 pub fn Traffic.settle(edit self) {
   while not @is_settled() { @step() }
+}
+
+// What follows is for the claims. It says what a journey takes by counting heads, with no thought
+// for how a driver would estimate that.
+
+spec fn road_time(roads: [Road], drivers: [Driver], index: Size) -> Int {
+  road = roads.get(index) else return 0
+  cars = drivers.count(driver => driver.route.roads.has(index))
+  road.kind.seconds_when_empty + road.kind.seconds_per_car * cars
+}
+
+spec fn journey_time(roads: [Road], drivers: [Driver], index: Int) -> Int {
+  driver = drivers.get(index) else return 0
+  driver.route.roads.sum(road => road_time(roads, drivers, road))
+}
+
+spec fn rerouted(drivers: [Driver], index: Int, route: Route) -> [Driver] {
+  driver = drivers.get(index) else return drivers
+  drivers.with_item_at(index, Driver { ..driver, route })
+}
+
+// This route is open to the driver, and he'd get to work sooner if he alone moved to it.
+spec fn Traffic.would_gain(self, index: Int, route: Route) -> Bool {
+  @drivers.get(index) is some(driver)
+    and route.leads(@roads, @closed, driver.journey.home, driver.journey.work)
+    and journey_time(@roads, rerouted(@drivers, index, route), index)
+      < journey_time(@roads, @drivers, index)
+}
+
+// The times that a driver plans by are the ones that he'd get, whichever route he moved to.
+proof fn own_car_is_counted(
+  roads: [Road],
+  drivers: [Driver],
+  index: Int,
+  times: [Int],
+  route: Route,
+) {
+  require 0 <= index < drivers.size, times.size == roads.size
+  require every i in 0..roads.size {
+    times[i]
+      == road_time(roads, drivers, i)
+        + if drivers[index].route.roads.has(i) { 0 } else { roads[i].kind.seconds_per_car }
+  }
+
+  claim duration(route.roads, times) == journey_time(roads, rerouted(drivers, index, route), index)
+
+  moved = rerouted(drivers, index, route)
+  prove every road in route.roads { (times.get(road) else 0) == road_time(roads, moved, road) } by {
+    count_with(
+      drivers,
+      index,
+      Driver { ..drivers[index], route },
+      driver => driver.route.roads.has(road),
+    )
+  }
+
+  sum_same(route.roads, road => times.get(road) else 0, road => road_time(roads, moved, road))
 }
