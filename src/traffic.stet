@@ -3,6 +3,8 @@
 import ./roads { Junction, Road }
 import ./routes { Route, duration }
 
+pub const cone_count = 6
+
 // How many drivers reconsider their routes at each step.
 const drivers_per_step = 4
 
@@ -11,16 +13,21 @@ pub data Driver { journey: Journey, route: Route }
 
 // There's no open route for this journey.
 pub data CutOff { journey: Journey }
+pub data NoConesLeft {}
 
 pub type Traffic {
   pub readonly roads: List<Road>,
   pub readonly drivers: List<Driver> = [],
+  // The roads that have a cone on them.
   pub readonly closed: List<Size> = [],
-  // The driver who reconsiders next. They take turns.
+  // The driver who reconsiders next. They take turns, and start over whenever a cone is moved, so
+  // that what a closure does never depends on how long she took to walk there.
   turn: Size = 0,
 }
   // Nobody is cut off.
   claim every driver in @drivers { driver.can_get_to_work(@roads, @closed) }
+  // She has six cones.
+  claim @closed.size <= 6
 
 spec fn Driver.can_get_to_work(self, roads: [Road], closed: [Size]) -> Bool {
   @route.leads(roads, closed, @journey.home, @journey.work)
@@ -138,6 +145,55 @@ pub fn Traffic.settle(edit self) {
   while not @is_settled() { @step() }
 }
 
+// Sets a cone down on an open road. Its drivers are diverted at once, since any open route is
+// quicker than a closed one.
+pub fn Traffic.close(edit self, road: Size) {
+  require road < @roads.size, not @closed.has(road)
+  claim if fails { identical(self, old self) } else { @closed == old @closed + [road] }
+  claim (fails NoConesLeft) == ((old @closed).size == 6)
+
+  // A cone is never refused for a journey that still has some way round.
+  claim if fails CutOff(_) {
+    any driver in @drivers { has_no_route(@roads, @closed + [road], driver.journey) }
+  }
+
+  // Nobody else changes route, and nobody changes home or job.
+  claim @drivers.size == (old @drivers).size
+  claim every i, driver in old @drivers {
+    @drivers[i].journey == driver.journey
+      and (driver.route.roads.has(road) or @drivers[i] == driver)
+  }
+
+  if @closed.size == cone_count { fail NoConesLeft {} }
+
+  closed = @closed + [road]
+  var drivers = @drivers
+  for index, Driver { journey, route } in @drivers {
+    invariant drivers.size == @drivers.size
+    invariant every i in 0..index { drivers[i].can_get_to_work(@roads, closed) }
+    invariant every i, driver in @drivers {
+      drivers[i].journey == driver.journey
+        and (driver.route.roads.has(road) or drivers[i] == driver)
+    }
+
+    if not route.roads.has(road) { continue }
+    times = times_for(@roads, drivers, route.roads)
+    trip = routes.quickest(@roads, closed, times, journey.home, journey.work)
+      else fail CutOff { journey }
+    drivers[index].route = trip.route
+  }
+
+  (@drivers, @closed, @turn) = (drivers, closed, 0)
+}
+
+// Picks a cone up. Drivers find the road again as their turns come round.
+pub fn Traffic.reopen(edit self, road: Size) {
+  claim @drivers == old @drivers and @closed == (old @closed).filter(other => other != road)
+
+  @closed.retain(other => other != road)
+  @turn = 0
+}
+
 // What follows is for the claims. It says what a journey takes by counting heads, with no thought
 // for how a driver would estimate that.
 
@@ -155,6 +211,10 @@ spec fn journey_time(roads: [Road], drivers: [Driver], index: Int) -> Int {
 spec fn rerouted(drivers: [Driver], index: Int, route: Route) -> [Driver] {
   driver = drivers.get(index) else return drivers
   drivers.with_item_at(index, Driver { ..driver, route })
+}
+
+spec fn has_no_route(roads: [Road], closed: [Size], journey: Journey) -> Bool {
+  every route: Route { not route.leads(roads, closed, journey.home, journey.work) }
 }
 
 // This route is open to the driver, and he'd get to work sooner if he alone moved to it.

@@ -1,4 +1,5 @@
 import random
+import ./roads { Kind }
 
 // Braess's network. The lanes and the alley, road 4, make a zigzag from 0 to 7.
 const diamond: List<Road> = [
@@ -23,9 +24,7 @@ fn random_traffic(seed: u32) -> Traffic {
   junctions: List<Junction> = [0, 1, 2, 6, 7, 8]
   ends: List<(Junction, Junction)> = [(0, 1), (1, 2), (6, 7), (7, 8), (0, 6), (1, 7), (2, 8)]
   var roads = List<Road>(), journeys = List<Journey>()
-  for (from, to) in ends {
-    roads.push(Road { from, to, kind: roads.Kind.all[rng.below(4)] })
-  }
+  for (from, to) in ends { roads.push(Road { from, to, kind: Kind.all[rng.below(4)] }) }
 
   for _ in 0..rng.below(60) {
     journeys.push(Journey { home: junctions[rng.below(2)], work: junctions[rng.below(6)] })
@@ -79,4 +78,51 @@ test "each change lowers the potential by what the driver saves, so traffic sett
   }
 
   traffic.settle()
+}
+
+test "closing the alley undoes its harm, and opening it brings that back" {
+  var traffic = settled(diamond, commuters(60))
+  traffic.close(4)
+  expect traffic.cars_on(4) == 0
+  traffic.settle()
+  expect traffic.total_seconds() == 60 * 890
+
+  traffic.reopen(4)
+  expect not traffic.is_settled()
+  traffic.settle()
+  expect traffic.total_seconds() > 60 * 1000
+}
+
+test "the last road to a workplace can't be closed" {
+  var traffic = settled(diamond, commuters(60))
+  traffic.close(1)
+  before = traffic
+  expect traffic.close(3) fails CutOff { journey: Journey { home: 0, work: 7 } }
+  expect traffic == before
+}
+
+test "a seventh road can't be closed until a cone is picked up" {
+  var traffic = settled(List.filled(8, Road { from: 0, to: 7, kind: :lane }), commuters(8))
+  for road in 0..6 { traffic.close(road) }
+  expect traffic.close(6) fails NoConesLeft {}
+  traffic.reopen(2)
+  traffic.close(6)
+  expect traffic.closed == [0, 1, 3, 4, 5, 6]
+}
+
+test "traffic settles around any cones, with no car on a closed road" (seed: u32, moves: [u8; 6]) {
+  var traffic = random_traffic(seed)
+  for move in moves {
+    road = move % 7
+    if traffic.closed.has(road) {
+      traffic.reopen(road)
+    } else {
+      traffic.close(road) catch _ {}
+    }
+
+    traffic.step()
+  }
+
+  traffic.settle()
+  for road in traffic.closed { expect traffic.cars_on(road) == 0 }
 }
