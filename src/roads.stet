@@ -8,11 +8,18 @@ pub const junction_count = grid_columns * grid_rows
 // Junctions are numbered along each row in turn.
 pub type Junction = Int where 0 <= it < junction_count
 
-pub table Kind | seconds_when_empty: Int | seconds_per_car: Int {
-  alley        | 30                      | 1
-  lane         | 20                      | 10
-  street       | 200                     | 4
-  avenue       | 540                     | 1
+pub fn junction_at(column: Int, row: Int) -> Junction {
+  require 0 <= column < grid_columns, 0 <= row < grid_rows
+
+  row * grid_columns + column
+}
+
+// `across` and `down` are the lines that it's drawn with.
+pub table Kind | seconds_when_empty: Int | seconds_per_car: Int | across: Char | down: Char {
+  alley        | 30                      | 1                    | '┄'          | '┆'
+  lane         | 20                      | 10                   | '─'          | '│'
+  street       | 200                     | 4                    | '━'          | '┃'
+  avenue       | 540                     | 1                    | '═'          | '║'
 }
 
 // Traffic runs both ways, and cars in either direction slow each other down.
