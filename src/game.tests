@@ -1,0 +1,60 @@
+// Little Wending. She starts at a, and the shortcut joins f and j.
+//
+// a───b   c━━━d
+// ┆   │   ┃   │
+// e   f═══g═══h
+// ║   ┆       ┆
+// i═══j───k───l
+fn first_town() -> Game { Game(town.load(1)) }
+
+// Puts her in the middle of a road, with no time passing.
+fn Game.stand_on(edit self, index: Size) {
+  road = @traffic.roads[index]
+  @spot = walk.spot_between(road.from, road.to, 2)
+}
+
+fn Game.use_cone_on(edit self, road: Size) {
+  @stand_on(road)
+  @use_cone()
+}
+
+test "a cone closes her road, and she can pick it up again" {
+  var game = first_town()
+  shortcut = game.town.closures[0]
+  cars = game.traffic.cars_on(shortcut)
+  game.use_cone_on(shortcut)
+  expect game.news == :closed(shortcut, cars) and game.traffic.closed == [shortcut]
+  game.use_cone()
+  expect game.news == :reopened(shortcut) and game.traffic.closed.is_empty()
+}
+
+test "a cone can't go on a junction" {
+  var game = first_town()
+  game.use_cone()
+  expect game.news is :needs_a_road and game.traffic.closed.is_empty()
+}
+
+test "she's told whom a cone would cut off" {
+  var game = first_town()
+  for road in [0, 1] { game.use_cone_on(road) }
+  expect game.news == :would_cut_off(game.town.commutes[0]) and game.traffic.closed == [0]
+}
+
+test "she's told when she's out of cones" {
+  var game = Game(town.load(8))
+  for road in game.town.closures + [0] { game.use_cone_on(road) }
+  expect game.news is :no_cones_left
+}
+
+test "a few drivers reconsider with each step, and none when she walks into a wall" {
+  var game = first_town()
+  shortcut = game.town.closures[0]
+  game.use_cone_on(shortcut)
+  game.use_cone()
+  game.spot = walk.spot_of(0)
+  before = game.traffic
+  game.walk(:north)
+  expect game.traffic == before
+  game.walk(:east)
+  expect 1 <= game.traffic.cars_on(shortcut) - before.cars_on(shortcut) <= 4
+}
