@@ -15,11 +15,12 @@ pub fn junction_at(column: Int, row: Int) -> Junction {
 }
 
 // `across` and `down` are the lines that it's drawn with.
-pub table Kind | seconds_when_empty: Int | seconds_per_car: Int | across: Char | down: Char {
-  alley        | 30                      | 1                    | '┄'          | '┆'
-  lane         | 20                      | 10                   | '─'          | '│'
-  street       | 200                     | 4                    | '━'          | '┃'
-  avenue       | 540                     | 1                    | '═'          | '║'
+pub table Kind | title: Str | seconds_when_empty: Int | seconds_per_car: Int | across: Char
+    | down: Char {
+  alley  | "Alley"  | 30  | 1  | '┄' | '┆'
+  lane   | "Lane"   | 20  | 10 | '─' | '│'
+  street | "Street" | 200 | 4  | '━' | '┃'
+  avenue | "Avenue" | 540 | 1  | '═' | '║'
 }
 
 // Traffic runs both ways, and cars in either direction slow each other down.

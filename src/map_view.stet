@@ -1,0 +1,79 @@
+// Draws the town from above.
+import extra/tui { Frame, Style }
+import ./game { Game }
+import ./names
+import ./palette
+import ./roads { Junction, Road }
+import ./walk { Direction, Spot, road_steps, spot_between, spot_of }
+
+pub const size = (58, 18)
+
+// A cell is about twice as tall as it's wide, so a step east is two cells and a step south is one.
+const step_width = 2
+
+// The frame, and the cell in it that the grid's north-west corner is drawn at.
+type Sheet { frame: Frame, left: Int, top: Int }
+
+fn Sheet.put(edit self, spot: Spot, text: Str, style: Style, right: Int = 0, below: Int = 0) {
+  @frame.put(@left + spot.x * step_width + right, @top + spot.y + below, text, style)
+}
+
+pub fn draw(game: Game) -> Frame {
+  var sheet = blank_sheet(game.traffic.roads)
+  for index in 0..game.traffic.roads.size { sheet.draw_road(game, index) }
+  sheet.draw_places(game)
+  sheet.put(game.spot, "@", palette.worker)
+  sheet.frame
+}
+
+// Centers a small town, and leaves room for a name above and to the right of any junction.
+fn blank_sheet(roads: [Road]) -> Sheet {
+  var far = Spot { x: 0, y: 0 }
+  for road in roads {
+    end = spot_of(road.to)
+    far = Spot { x: max(far.x, end.x), y: max(far.y, end.y) }
+  }
+
+  Sheet {
+    frame: Frame.new(size),
+    left: (size.0 - 4 - far.x * step_width) / 2,
+    top: (size.1 - far.y) / 2,
+  }
+}
+
+fn is_across(road: Road) -> Bool { road.to == road.from + 1 }
+
+// How many cells a road has between its junctions.
+fn length(road: Road) -> Int {
+  road_steps * (if is_across(road) { step_width } else { 1 }) - 1
+}
+
+// Draws in one of a road's cells, which are counted from its west or north end.
+fn Sheet.put_on(edit self, road: Road, cell: Int, text: Str, style: Style) {
+  (right, below) = if is_across(road) { (cell + 1, 0) } else { (0, cell + 1) }
+  @put(spot_of(road.from), text, style, right, below)
+}
+
+fn Sheet.draw_road(edit self, game: Game, index: Size) {
+  road = game.traffic.roads[index]
+  line = if is_across(road) { road.kind.across } else { road.kind.down }
+  for cell in 0..length(road) { @put_on(road, cell, "{line}", palette.faint) }
+  for end in [road.from, road.to] { @put(spot_of(end), "o", palette.faint) }
+
+  // The cone is drawn at both ends, so that she can't hide it by standing on it.
+  if game.traffic.closed.has(index) {
+    for cell in [0, length(road) - 1] { @put_on(road, cell, "▲", palette.cone) }
+  }
+}
+
+fn Sheet.draw_places(edit self, game: Game) {
+  for commute in game.town.commutes {
+    @draw_place(commute.home, "⌂", names.home(game.town, commute.home), palette.home)
+    @draw_place(commute.work, "■", names.workplace(game.town, commute.work), palette.workplace)
+  }
+}
+
+fn Sheet.draw_place(edit self, junction: Junction, mark: Str, name: Str, style: Style) {
+  @put(spot_of(junction), mark, style)
+  @put(spot_of(junction), name, style, right: 1, below: -1)
+}

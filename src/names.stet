@@ -1,0 +1,45 @@
+// What places, roads and times are called on the screen.
+import ./roads { Junction }
+import ./town { Town }
+
+// Each has four letters, so that it fits between two roads on the map.
+const home_names: List<Text> = ["Elms", "Oaks", "Firs", "Yews"]
+const workplace_names: List<Text> = ["Mill", "Dock", "Bank"]
+
+// There's one for each road that the grid has room for.
+const road_names = """
+  Abbey Baker Chapel Dyers Ferry Glebe Hatter Ivy Jubilee Kiln Lark Malt Nettle Orchard Pound Quarry
+  Rope Salt Tanner Union Vicar Well Yeoman Anchor Bell Cooper Drovers Eel Fuller Goose Hop Inkle Juniper
+  Kettle Lamb Mercer Needle Otter
+  """
+
+pub fn home(town: Town, junction: Junction) -> Text {
+  home_names[
+    town.commutes.find_where(commute => commute.home == junction) else panic("nobody lives there")
+  ]
+}
+
+pub fn workplace(town: Town, junction: Junction) -> Text {
+  workplace_names[
+    town.commutes.find_where(commute => commute.work == junction) else panic("nobody works there")
+  ]
+}
+
+pub fn road(town: Town, index: Size) -> Text {
+  name = road_names.words().get(index) else panic("the grid has no more roads")
+  "{name} {town.opening.roads[index].kind.title}"
+}
+
+// A journey's time, as in 7:05.
+pub fn minutes(seconds: Int) -> Text { "{seconds / 60}:{(seconds % 60).zero_pad(2)}" }
+
+expect minutes(425) == "7:05"
+
+test "every place and road in every town has a name of its own" {
+  visited = town.load(each(1..=8))
+  names = List.filled_by(visited.opening.roads.size, index => road(visited, index))
+  expect Set.of(names).size == names.size
+  for commute in visited.commutes {
+    expect home(visited, commute.home) != workplace(visited, commute.work)
+  }
+}

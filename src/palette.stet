@@ -1,0 +1,11 @@
+// The game's colors. Every mark also has a shape of its own, so that it can be played without them.
+import extra/tui { Style }
+
+pub const plain = Style {}
+pub const strong = Style { bold: true }
+pub const faint = Style { color: :numbered(244) }
+
+pub const worker = Style { color: :numbered(16), background: :numbered(226), bold: true }
+pub const cone = Style { color: :numbered(208), bold: true }
+pub const home = Style { color: :cyan, bold: true }
+pub const workplace = Style { color: :magenta, bold: true }

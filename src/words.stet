@@ -1,0 +1,16 @@
+// The sentences under the map.
+import ./game { Game }
+import ./names
+
+pub fn news(game: Game) -> Text {
+  town = game.town
+  match game.news {
+    :arrived => "Since the new shortcut opened, every commute in {town.name} has become longer. Which roads would they be better off without?"
+    :closed(road, diverted) =>
+      "You close {names.road(town, road)}, and turn back {diverted.with_noun("car", "cars")}."
+    :reopened(road) => "You pick up the cone. {names.road(town, road)} is open again."
+    :needs_a_road => "This is a junction. Step onto a road first."
+    :no_cones_left => "All six cones are out. Go back and pick one up."
+    :would_cut_off(journey) => "You can't close this one. There'd be no way from the {names.home(town, journey.home)} to the {names.workplace(town, journey.work)}."
+  }
+}
