@@ -4,12 +4,23 @@ import ./game { Game }
 import ./names
 import ./palette
 import ./roads { Junction, Road }
-import ./walk { Direction, Spot, road_steps, spot_between, spot_of }
+import ./traffic { Traffic }
+import ./walk { Spot, road_steps, spot_of }
 
 pub const size = (58, 18)
 
 // A cell is about twice as tall as it's wide, so a step east is two cells and a step south is one.
 const step_width = 2
+
+// This many cars would put an arrow in every cell of a road.
+const cars_when_full = 90
+
+table arrow(is_across: Bool, is_forward: Bool) -> Str {
+  true  | true  => "▸"
+  true  | false => "◂"
+  false | true  => "▾"
+  false | false => "▴"
+}
 
 // The frame, and the cell in it that the grid's north-west corner is drawn at.
 type Sheet { frame: Frame, left: Int, top: Int }
@@ -18,9 +29,14 @@ fn Sheet.put(edit self, spot: Spot, text: Str, style: Style, right: Int = 0, bel
   @frame.put(@left + spot.x * step_width + right, @top + spot.y + below, text, style)
 }
 
-pub fn draw(game: Game) -> Frame {
+// `elapsed` only moves the arrows along. The traffic itself changes when she takes a step.
+pub fn draw(game: Game, elapsed: Duration) -> Frame {
   var sheet = blank_sheet(game.traffic.roads)
-  for index in 0..game.traffic.roads.size { sheet.draw_road(game, index) }
+  for index in 0..game.traffic.roads.size {
+    sheet.draw_road(game, index)
+    sheet.draw_cars(game.traffic, index, elapsed)
+  }
+
   sheet.draw_places(game)
   sheet.put(game.spot, "@", palette.worker)
   sheet.frame
@@ -57,12 +73,41 @@ fn Sheet.put_on(edit self, road: Road, cell: Int, text: Str, style: Style) {
 fn Sheet.draw_road(edit self, game: Game, index: Size) {
   road = game.traffic.roads[index]
   line = if is_across(road) { road.kind.across } else { road.kind.down }
-  for cell in 0..length(road) { @put_on(road, cell, "{line}", palette.faint) }
+  for cell in 0..length(road) {
+    @put_on(road, cell, "{line}", road_style(game.traffic, index))
+  }
+
   for end in [road.from, road.to] { @put(spot_of(end), "o", palette.faint) }
 
   // The cone is drawn at both ends, so that she can't hide it by standing on it.
   if game.traffic.closed.has(index) {
     for cell in [0, length(road) - 1] { @put_on(road, cell, "▲", palette.cone) }
+  }
+}
+
+fn road_style(traffic: Traffic, index: Size) -> Style {
+  palette.congestion(traffic.road_seconds(index) - traffic.roads[index].seconds(0))
+}
+
+// The more cars a road has the more arrows it gets, and the longer it takes the slower they creep.
+fn Sheet.draw_cars(edit self, traffic: Traffic, index: Size, elapsed: Duration) {
+  road = traffic.roads[index]
+  cells = length(road)
+  ms_per_cell = (800 + traffic.road_seconds(index) * 10) / cells
+  moved = elapsed.ms() / ms_per_cell + index
+  style = Style { ..road_style(traffic, index), bold: true }
+  for is_forward in [true, false] {
+    cars = traffic.cars_from(index, if is_forward { road.from } else { road.to })
+    arrows = (cars * cells).ceil_div(cars_when_full)
+    for place in 0..arrows {
+      cell = (moved + place * cells / arrows) % cells
+      @put_on(
+        road,
+        if is_forward { cell } else { cells - 1 - cell },
+        arrow(is_across(road), is_forward),
+        style,
+      )
+    }
   }
 }
 

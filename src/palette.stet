@@ -9,3 +9,11 @@ pub const worker = Style { color: :numbered(16), background: :numbered(226), bol
 pub const cone = Style { color: :numbered(208), bold: true }
 pub const home = Style { color: :cyan, bold: true }
 pub const workplace = Style { color: :magenta, bold: true }
+
+// By how many seconds its cars add to a road's time.
+pub table congestion(delay: Int) -> Style {
+  0         => faint
+  1..=119   => Style { color: :green }
+  120..=299 => Style { color: :yellow }
+  else      => Style { color: :red }
+}

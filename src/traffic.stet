@@ -68,6 +68,13 @@ fn count_cars(drivers: [Driver], road: Size) -> Int {
 
 pub fn Traffic.cars_on(self, road: Size) -> Int { count_cars(@drivers, road) }
 
+// How many cars drive onto this road at this end of it.
+pub fn Traffic.cars_from(self, road: Size, end: Junction) -> Int {
+  @drivers.count(
+    driver => driver.route.roads.find(road) is some(leg) and driver.route.junctions[leg] == end
+  )
+}
+
 pub fn Traffic.road_seconds(self, road: Size) -> Int {
   claim result == road_time(@roads, @drivers, road)
 

@@ -63,6 +63,16 @@ test "a driver counts his own car, and doesn't move for a tie" {
   expect traffic.is_settled() and traffic.drivers == before
 }
 
+test "cars are counted by the way they're going, and both ways slow a road" {
+  traffic = settled(diamond[..1], [
+    Journey { home: 1, work: 0 },
+    Journey { home: 0, work: 1 },
+    Journey { home: 1, work: 0 },
+  ])
+  expect traffic.cars_from(0, 0) == 1 and traffic.cars_from(0, 1) == 2
+  expect traffic.road_seconds(0) == 50
+}
+
 test "a journey with no road is refused" {
   expect Traffic.new(diamond[..1], commuters(1)) fails CutOff { .. }
 }

@@ -10,6 +10,7 @@ import ./words
 
 const columns = 80
 const rows = 24
+const tick = 100ms
 
 table keys_for(direction: Direction) -> [tui.Key; 2] {
   :north => [:up, :char('k')]
@@ -22,7 +23,11 @@ table keys_for(direction: Direction) -> [tui.Key; 2] {
 pub fn show(edit app: App) {
   if ui.is_pressed(:char('q')) { ui.quit() }
   handle_keys(edit app)
-  ui.canvas((edit frame) => put_centered(edit frame, draw(app)))
+
+  // This timer's only job is to have the cars drawn again.
+  _ = ui.every("cars", tick)
+  elapsed = ui.elapsed()
+  ui.canvas((edit frame) => put_centered(edit frame, draw(app, elapsed)))
 }
 
 fn handle_keys(edit app: App) {
@@ -54,11 +59,11 @@ fn put_wrapped(edit frame: Frame, column: Int, row: Int, width: Size, text: Str)
   for line, runs in tui.wrap([Run { text }], width) { frame.put_row(column, row + line, runs) }
 }
 
-fn draw(app: App) -> Frame {
+fn draw(app: App, elapsed: Duration) -> Frame {
   var frame = Frame.new((columns, rows))
   frame.put(1, 0, app.game.town.name, palette.strong)
   frame.append("  town {app.number} of {blueprints.size}", palette.faint)
-  frame.put_frame(0, 1, map_view.draw(app.game))
+  frame.put_frame(0, 1, map_view.draw(app.game, elapsed))
   put_wrapped(edit frame, 1, 21, columns - 2, words.news(app.game))
   frame.put(1, 23, "arrows walk  space cone  q quit", palette.faint)
   frame

@@ -47,3 +47,12 @@ test "a window that's too small says so" {
   screen.session.resize(each((79, 24), (80, 23)))
   expect screen.press("").contains("at least 80 by 24")
 }
+
+test "cars move along as the clock runs, but nobody changes route until she steps" {
+  var screen = Screen()
+  first = screen.press("{to_shortcut}  ")
+  traffic = screen.app.game.traffic
+  screen.session.advance(1s)
+  expect first.contains("▸") and not first.contains("◂") and screen.press("") != first
+  expect screen.app.game.traffic == traffic
+}
