@@ -58,3 +58,36 @@ test "a few drivers reconsider with each step, and none when she walks into a wa
   game.walk(:east)
   expect 1 <= game.traffic.cars_on(shortcut) - before.cars_on(shortcut) <= 4
 }
+
+test "she counts the roads that meet at a junction, and no others" {
+  game = first_town()
+  expect game.notebook.keys() == [0, 1]
+  expect game.notebook[0].cars + game.notebook[1].cars == 60
+}
+
+test "a count goes stale when drivers change route, and is kept as she took it" {
+  var game = first_town()
+  first = game.notebook[0]
+  game.walk(:south)
+  expect game.notebook[0] == first
+
+  shortcut = game.town.closures[0]
+  game.use_cone_on(shortcut)
+  expect game.notebook[0] == Count { ..first, is_fresh: false }
+  expect game.notebook[shortcut] == Count { cars: 0 }
+}
+
+// Takes a step in one of the four directions, or else uses a cone.
+fn Game.act(edit self, choice: u8) {
+  if Direction.all.get(choice % 5) is some(direction) { @walk(direction) } else { @use_cone() }
+}
+
+test "a fresh count is always right" (choices: [u8; 40]) {
+  var game = first_town()
+  for choice in choices {
+    game.act(choice)
+    for road, count in game.notebook {
+      expect not count.is_fresh or count.cars == game.traffic.cars_on(road)
+    }
+  }
+}

@@ -1,6 +1,6 @@
 // Draws the town from above.
 import extra/tui { Frame, Style }
-import ./game { Game }
+import ./game { Count, Game }
 import ./names
 import ./palette
 import ./roads { Junction, Road }
@@ -37,6 +37,7 @@ pub fn draw(game: Game, elapsed: Duration) -> Frame {
     sheet.draw_cars(game.traffic, index, elapsed)
   }
 
+  for index, count in game.notebook { sheet.draw_count(game.traffic.roads[index], count) }
   sheet.draw_places(game)
   sheet.put(game.spot, "@", palette.worker)
   sheet.frame
@@ -109,6 +110,18 @@ fn Sheet.draw_cars(edit self, traffic: Traffic, index: Size, elapsed: Duration) 
       )
     }
   }
+}
+
+// A count goes below its road, or to the right of it.
+fn Sheet.draw_count(edit self, road: Road, count: Count) {
+  (right, below) = if is_across(road) { (4, 1) } else { (1, 2) }
+  (text, style) = if count.is_fresh {
+    ("{count.cars}", palette.plain)
+  } else {
+    ("{count.cars}?", palette.faint)
+  }
+
+  @put(spot_of(road.from), text, style, right, below)
 }
 
 fn Sheet.draw_places(edit self, game: Game) {

@@ -4,7 +4,9 @@ import extra/tui { Frame, Run }
 import ./app { App }
 import ./atlas { blueprints }
 import ./map_view
+import ./names
 import ./palette
+import ./roads { Kind }
 import ./walk { Direction }
 import ./words
 
@@ -64,7 +66,16 @@ fn draw(app: App, elapsed: Duration) -> Frame {
   frame.put(1, 0, app.game.town.name, palette.strong)
   frame.append("  town {app.number} of {blueprints.size}", palette.faint)
   frame.put_frame(0, 1, map_view.draw(app.game, elapsed))
+  put_legend(edit frame, 19)
+  frame.put(1, 20, words.whereabouts(app.game), palette.strong)
   put_wrapped(edit frame, 1, 21, columns - 2, words.news(app.game))
   frame.put(1, 23, "arrows walk  space cone  q quit", palette.faint)
   frame
+}
+
+fn put_legend(edit frame: Frame, row: Int) {
+  entries = Kind.all.map(
+    kind => "{kind.across}{kind.across} {kind.name} {names.minutes(kind.seconds_when_empty)}+{kind.seconds_per_car}s"
+  )
+  frame.put(1, row, "{entries.join("  ")} a car", palette.faint)
 }

@@ -56,3 +56,13 @@ test "cars move along as the clock runs, but nobody changes route until she step
   expect first.contains("▸") and not first.contains("◂") and screen.press("") != first
   expect screen.app.game.traffic == traffic
 }
+
+test "the road that she's on shows how its time comes from its count" {
+  expect screen_after(to_shortcut)
+    .contains("Jubilee Alley has 42 cars, so it takes 0:30 + 42 × 1s = 1:12.")
+}
+
+test "a count that has gone stale gets a question mark" {
+  expect not screen_after(to_shortcut).contains("51?")
+    and screen_after("{to_shortcut} ").contains("51?")
+}

@@ -43,6 +43,18 @@ pub fn Spot.road(self, roads: [Road]) -> Size? {
   none
 }
 
+// Returns the road that this spot is on, or all the roads that meet at it.
+pub fn Spot.roads_in_sight(self, roads: [Road]) -> List<Size> {
+  if @road(roads) is some(index) { return [index] }
+
+  var meeting = List<Size>()
+  for index, road in roads {
+    if spot_of(road.from) == self or spot_of(road.to) == self { meeting.push(index) }
+  }
+
+  meeting
+}
+
 fn Spot.nearest_junction(self) -> Spot {
   half = road_steps / 2
   Spot {

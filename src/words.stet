@@ -1,6 +1,18 @@
 // The sentences under the map.
 import ./game { Game }
-import ./names
+import ./names { minutes }
+
+// Where she is, and how the road's time comes from its count.
+pub fn whereabouts(game: Game) -> Text {
+  index = game.road() else return "At a junction, you count the cars on each road that meets here."
+  name = names.road(game.town, index)
+  if game.traffic.closed.has(index) { return "{name} is closed." }
+
+  kind = game.traffic.roads[index].kind
+  cars = game.traffic.cars_on(index)
+  sum = "{minutes(kind.seconds_when_empty)} + {cars} × {kind.seconds_per_car}s"
+  "{name} has {cars.with_noun("car", "cars")}, so it takes {sum} = {minutes(game.traffic.road_seconds(index))}."
+}
 
 pub fn news(game: Game) -> Text {
   town = game.town
