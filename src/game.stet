@@ -1,10 +1,12 @@
 // One visit to one town: where she is, and what she can do. This knows nothing about the screen.
+import ./score { Stars }
 import ./town { Town }
 import ./traffic { CutOff, Driver, Journey, NoConesLeft, Traffic }
 import ./walk { Direction, Spot }
 
 // The last thing that happened that she should be told about.
 pub type News =
+  | nothing
   | arrived
   | closed(road: Size, diverted: Int)
   | reopened(road: Size)
@@ -22,12 +24,17 @@ pub type Game {
   // Her latest count of each road that she has seen.
   pub readonly notebook: Map<Size, Count> = Map(),
   pub readonly news: News = :arrived,
+  pub readonly is_settled: Bool = false,
+  // The settled total that her latest change of cones started from, if she has made one.
+  pub readonly baseline_seconds: Int? = none,
+  // The most that she has earned on this visit. Only settled traffic counts.
+  pub readonly stars: Stars = 0,
 }
 
 // She starts outside the first of the homes.
 pub fn Game.new(take town: Town) -> Game {
   var game = Game { traffic: town.opening, spot: walk.spot_of(town.commutes[0].home), town }
-  game.look_around(game.traffic.drivers)
+  game.take_stock(game.traffic.drivers)
   game
 }
 
@@ -37,6 +44,7 @@ pub fn Game.road(self) -> Size? { @spot.road(@traffic.roads) }
 // Walking into a wall takes no time.
 pub fn Game.walk(edit self, direction: Direction) {
   @spot = @spot.step(direction, @traffic.roads) else return
+  if @news is :needs_a_road | :no_cones_left | :would_cut_off(_) { @news = :nothing }
   @pass_time()
 }
 
@@ -44,11 +52,16 @@ pub fn Game.walk(edit self, direction: Direction) {
 pub fn Game.pass_time(edit self) {
   before = @traffic.drivers
   @traffic.step()
-  @look_around(before)
+  @take_stock(before)
 }
 
-// Counts the cars that she can see, after anything that may have moved them or her.
-fn Game.look_around(edit self, drivers_before: [Driver]) {
+// Follows anything that may have moved the cars or her.
+fn Game.take_stock(edit self, drivers_before: [Driver]) {
+  @is_settled = @traffic.is_settled()
+  if @is_settled {
+    @stars = max(@stars, score.stars(@town, @traffic.total_seconds()))
+  }
+
   if @traffic.drivers != drivers_before {
     for _, edit count in @notebook { count.is_fresh = false }
   }
@@ -65,9 +78,10 @@ pub fn Game.use_cone(edit self) {
     return
   }
 
-  before = @traffic.drivers
+  before = @traffic
   @news = if @traffic.closed.has(road) { @pick_up(road) } else { @set_down(road) }
-  @look_around(before)
+  if @is_settled and @traffic.closed != before.closed { @baseline_seconds = before.total_seconds() }
+  @take_stock(before.drivers)
 }
 
 fn Game.pick_up(edit self, road: Size) -> News {

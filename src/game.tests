@@ -1,3 +1,5 @@
+import random
+
 // Little Wending. She starts at a, and the shortcut joins f and j.
 //
 // a───b   c━━━d
@@ -82,12 +84,60 @@ fn Game.act(edit self, choice: u8) {
   if Direction.all.get(choice % 5) is some(direction) { @walk(direction) } else { @use_cone() }
 }
 
-test "a fresh count is always right" (choices: [u8; 40]) {
+test "a fresh count is always right, and so is the word that traffic has settled" (
+  choices: [u8; 40],
+) {
   var game = first_town()
   for choice in choices {
     game.act(choice)
+    expect game.is_settled == game.traffic.is_settled()
     for road, count in game.notebook {
       expect not count.is_fresh or count.cars == game.traffic.cars_on(road)
     }
   }
+}
+
+fn Game.wait(edit self) {
+  while not @is_settled { @pass_time() }
+}
+
+test "the tested closures give just the tested total, however long she takes between them" {
+  var game = Game(town.load(each(1..=8)))
+  for road in copy game.town.closures {
+    for _ in 0..7 { game.pass_time() }
+    game.use_cone_on(road)
+    game.wait()
+  }
+
+  expect game.traffic.total_seconds() == game.town.best_seconds and game.stars == 3
+}
+
+test "they earn three stars in any order, with no waiting between them" (seed: u32) {
+  var rng = random.new(seed)
+  var game = Game(town.load(rng.between(1, 8)))
+  var closures = copy game.town.closures
+  rng.shuffle(edit closures)
+  for road in closures { game.use_cone_on(road) }
+  game.wait()
+  expect game.stars == 3
+}
+
+test "closing the shortcut earns a star in every town" {
+  var game = Game(town.load(each(1..=8)))
+  expect game.stars == 0
+  game.use_cone_on(game.town.closures[0])
+  game.wait()
+  expect game.stars >= 1
+}
+
+test "stars wait for the traffic to settle, and are kept when the cone is picked up" {
+  var game = Game(town.load(2))
+  game.use_cone_on(game.town.closures[0])
+  expect not game.is_settled and game.stars == 0
+  expect game.baseline_seconds == game.town.opening.total_seconds()
+  game.wait()
+  game.use_cone()
+  expect game.baseline_seconds == game.town.best_seconds
+  game.wait()
+  expect game.stars == 3
 }

@@ -17,6 +17,7 @@ pub fn whereabouts(game: Game) -> Text {
 pub fn news(game: Game) -> Text {
   town = game.town
   match game.news {
+    :nothing => ""
     :arrived => "Since the new shortcut opened, every commute in {town.name} has become longer. Which roads would they be better off without?"
     :closed(road, diverted) =>
       "You close {names.road(town, road)}, and turn back {diverted.with_noun("car", "cars")}."
