@@ -33,7 +33,10 @@ pub fn road(town: Town, index: Size) -> Text {
 // A journey's time, as in 7:05.
 pub fn minutes(seconds: Int) -> Text { "{seconds / 60}:{(seconds % 60).zero_pad(2)}" }
 
-expect minutes(425) == "7:05"
+// A total for the whole town, in whole minutes, as in 7h 05m.
+pub fn hours(seconds: Int) -> Text { "{seconds / 3600}h {(seconds / 60 % 60).zero_pad(2)}m" }
+
+expect minutes(425) == "7:05" and hours(425 * 60 + 59) == "7h 05m"
 
 test "every place and road in every town has a name of its own" {
   visited = town.load(each(1..=8))

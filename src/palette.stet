@@ -17,3 +17,12 @@ pub table congestion(delay: Int) -> Style {
   120..=299 => Style { color: :yellow }
   else      => Style { color: :red }
 }
+
+pub const star = Style { color: :yellow, bold: true }
+pub const better = Style { color: :green }
+const worse = Style { color: :red }
+
+// For a travel time that has gone up by this many seconds.
+pub fn change(seconds: Int) -> Style {
+  if seconds < 0 { better } else if seconds > 0 { worse } else { plain }
+}

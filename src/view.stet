@@ -6,6 +6,7 @@ import ./atlas { blueprints }
 import ./map_view
 import ./names
 import ./palette
+import ./panel
 import ./roads { Kind }
 import ./walk { Direction }
 import ./words
@@ -26,13 +27,19 @@ pub fn show(edit app: App) {
   if ui.is_pressed(:char('q')) { ui.quit() }
   handle_keys(edit app)
 
-  // This timer's only job is to have the cars drawn again.
-  _ = ui.every("cars", tick)
+  // Each tick also has the cars drawn again.
+  if ui.every("tick", tick) and app.is_waiting { app.keep_waiting() }
   elapsed = ui.elapsed()
   ui.canvas((edit frame) => put_centered(edit frame, draw(app, elapsed)))
 }
 
 fn handle_keys(edit app: App) {
+  // Any key ends a wait, and then does what it usually does.
+  ui.intercept_keys(_ => {
+    app.is_waiting = false
+    false
+  })
+
   for direction in Direction.all {
     for key in keys_for(direction) {
       if ui.is_pressed(key) { app.game.walk(direction) }
@@ -40,6 +47,7 @@ fn handle_keys(edit app: App) {
   }
 
   if ui.is_pressed(:char('.')) { app.game.pass_time() }
+  if ui.is_pressed(:char('w')) { app.is_waiting = true }
   if ui.is_pressed(:char(' ')) { app.game.use_cone() }
 }
 
@@ -66,10 +74,11 @@ fn draw(app: App, elapsed: Duration) -> Frame {
   frame.put(1, 0, app.game.town.name, palette.strong)
   frame.append("  town {app.number} of {blueprints.size}", palette.faint)
   frame.put_frame(0, 1, map_view.draw(app.game, elapsed))
+  frame.put_frame(map_view.size.0, 1, panel.draw(app.game))
   put_legend(edit frame, 19)
   frame.put(1, 20, words.whereabouts(app.game), palette.strong)
   put_wrapped(edit frame, 1, 21, columns - 2, words.news(app.game))
-  frame.put(1, 23, "arrows walk  space cone  q quit", palette.faint)
+  frame.put(1, 23, "arrows walk  space cone  w wait  q quit", palette.faint)
   frame
 }
 

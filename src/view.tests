@@ -66,3 +66,45 @@ test "a count that has gone stale gets a question mark" {
   expect not screen_after(to_shortcut).contains("51?")
     and screen_after("{to_shortcut} ").contains("51?")
 }
+
+// Returns the text on the screen once the clock has run for ten seconds.
+fn Screen.watch(edit self) -> Text {
+  for _ in 0..100 {
+    @session.advance(tick)
+    _ = @press("")
+  }
+
+  @press("")
+}
+
+test "the panel shows the totals, the cones and each commute" {
+  expect screen_after("").contains(
+    each(
+      "On arrival    36h 31m",
+      "Now           36h 31m",
+      "Settled           ☆☆☆",
+      "▲ ▲ ▲ ▲ ▲ ▲",
+      "Elms→Mill 30:34 36:31",
+    )
+  )
+}
+
+test "a closure that helps is announced, and earns stars" {
+  expect screen_after("{to_shortcut} ")
+    .contains(each("5h 57m better", "★★★", "▲ ▲ ▲ ▲ ▲ ·", "Now           30h 34m"))
+}
+
+test "w waits until the traffic has settled" {
+  var screen = Screen()
+  expect screen.press("{to_shortcut}  ").contains("Shifting")
+  expect screen.watch().contains("Shifting")
+  _ = screen.press("w")
+  expect screen.watch().contains("Settled") and not screen.app.is_waiting
+  expect screen.press("").contains("5h 57m worse")
+}
+
+test "another key ends a wait" {
+  var screen = Screen()
+  _ = screen.press("{to_shortcut}  wk")
+  expect screen.watch().contains("Shifting")
+}

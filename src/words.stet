@@ -1,6 +1,7 @@
 // The sentences under the map.
 import ./game { Game }
 import ./names { minutes }
+import ./score
 
 // Where she is, and how the road's time comes from its count.
 pub fn whereabouts(game: Game) -> Text {
@@ -17,13 +18,42 @@ pub fn whereabouts(game: Game) -> Text {
 pub fn news(game: Game) -> Text {
   town = game.town
   match game.news {
-    :nothing => ""
+    :nothing => outlook(game)
     :arrived => "Since the new shortcut opened, every commute in {town.name} has become longer. Which roads would they be better off without?"
-    :closed(road, diverted) =>
-      "You close {names.road(town, road)}, and turn back {diverted.with_noun("car", "cars")}."
-    :reopened(road) => "You pick up the cone. {names.road(town, road)} is open again."
+    :closed(road, diverted) => "You close {names.road(town, road)}, and turn back {diverted.with_noun("car", "cars")}.\n{outlook(game)}"
+    :reopened(road) =>
+      "You pick up the cone. {names.road(town, road)} is open again.\n{outlook(game)}"
     :needs_a_road => "This is a junction. Step onto a road first."
     :no_cones_left => "All six cones are out. Go back and pick one up."
     :would_cut_off(journey) => "You can't close this one. There'd be no way from the {names.home(town, journey.home)} to the {names.workplace(town, journey.work)}."
   }
+}
+
+// What has come of her latest change of cones.
+fn outlook(game: Game) -> Text {
+  if not game.is_settled {
+    return "Drivers are still trying new routes. Walk on, or press w to wait for them."
+  }
+
+  baseline = game.baseline_seconds else return ""
+  total = game.traffic.total_seconds()
+
+  // This goes by whole minutes, so that it agrees with the totals on the panel.
+  change = total / 60 - baseline / 60
+  amount = names.hours(change.abs() * 60)
+  verdict = if change == 0 {
+    "much as it was"
+  } else if change < 0 {
+    "{amount} better"
+  } else {
+    "{amount} worse"
+  }
+
+  praise = if score.stars(game.town, total) == score.max_stars {
+    " That meets the target!"
+  } else {
+    ""
+  }
+
+  "The traffic has settled, {verdict}.{praise}"
 }
