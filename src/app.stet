@@ -11,6 +11,11 @@ pub data App {
 
 pub fn App.new(number: TownNumber) -> App { App { number, game: Game(town.load(number)) } }
 
+pub fn App.start_waiting(edit self) {
+  @game.move_on()
+  @is_waiting = true
+}
+
 // One beat of a wait.
 pub fn App.keep_waiting(edit self) {
   @game.pass_time()

@@ -10,6 +10,8 @@ pub type News =
   | arrived
   | closed(road: Size, diverted: Int)
   | reopened(road: Size)
+  | asked(driver: Size)
+  | nobody_to_ask
   | needs_a_road
   | no_cones_left
   | would_cut_off(Journey)
@@ -44,7 +46,10 @@ pub fn Game.road(self) -> Size? { @spot.road(@traffic.roads) }
 // Walking into a wall takes no time.
 pub fn Game.walk(edit self, direction: Direction) {
   @spot = @spot.step(direction, @traffic.roads) else return
-  if @news is :needs_a_road | :no_cones_left | :would_cut_off(_) { @news = :nothing }
+  if @news is :nobody_to_ask | :needs_a_road | :no_cones_left | :would_cut_off(_) {
+    @news = :nothing
+  }
+
   @pass_time()
 }
 
@@ -70,6 +75,29 @@ fn Game.take_stock(edit self, drivers_before: [Driver]) {
     @notebook[road] = Count { cars: @traffic.cars_on(road) }
   }
 }
+
+// Stops a driver on a road that she can see. Asking again finds one who goes another way, until
+// she has heard every route and starts over.
+pub fn Game.ask(edit self) {
+  candidates = @one_driver_per_route()
+  last = if @news is :asked(driver) { Int(driver) } else { -1 }
+  next = candidates.first_where(driver => driver > last) else candidates.first()
+  @news = if next is some(driver) { :asked(driver) } else { :nobody_to_ask }
+}
+
+fn Game.one_driver_per_route(self) -> List<Size> {
+  in_sight = @spot.roads_in_sight(@traffic.roads)
+  var found = List<Size>()
+  for index, driver in @traffic.drivers {
+    is_passing = in_sight.any(road => driver.route.roads.has(road))
+    if is_passing and @traffic.drivers.find(driver) == index { found.push(index) }
+  }
+
+  found
+}
+
+// Lets go of what she was last told, so that the state of the traffic is reported in its place.
+pub fn Game.move_on(edit self) { @news = :nothing }
 
 // Sets a cone down on her road, or picks up the one that's there.
 pub fn Game.use_cone(edit self) {

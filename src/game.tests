@@ -141,3 +141,28 @@ test "stars wait for the traffic to settle, and are kept when the cone is picked
   game.wait()
   expect game.stars == 3
 }
+
+test "asking again goes through each route on her road once" {
+  var game = Game(town.load(each(1..=8)))
+  shortcut = game.town.closures[0]
+  game.stand_on(shortcut)
+  passing = game.traffic.drivers.filter(driver => driver.route.roads.has(shortcut))
+  var heard = List<Driver>()
+  loop {
+    game.ask()
+    :asked(index) = game.news else panic("nobody answered")
+    driver = game.traffic.drivers[index]
+    if heard.has(driver) { break }
+    heard.push(driver)
+  }
+
+  expect heard.all(driver => passing.has(driver)) and passing.all(driver => heard.has(driver))
+  expect game.traffic == game.town.opening
+}
+
+test "there's nobody to ask on a closed road" {
+  var game = first_town()
+  game.use_cone_on(game.town.closures[0])
+  game.ask()
+  expect game.news is :nobody_to_ask
+}

@@ -38,6 +38,7 @@ pub fn draw(game: Game, elapsed: Duration) -> Frame {
   }
 
   for index, count in game.notebook { sheet.draw_count(game.traffic.roads[index], count) }
+  if game.news is :asked(driver) { sheet.draw_route(game.traffic, driver) }
   sheet.draw_places(game)
   sheet.put(game.spot, "@", palette.worker)
   sheet.frame
@@ -60,6 +61,10 @@ fn blank_sheet(roads: [Road]) -> Sheet {
 
 fn is_across(road: Road) -> Bool { road.to == road.from + 1 }
 
+fn line(road: Road) -> Text {
+  "{if is_across(road) { road.kind.across } else { road.kind.down }}"
+}
+
 // How many cells a road has between its junctions.
 fn length(road: Road) -> Int {
   road_steps * (if is_across(road) { step_width } else { 1 }) - 1
@@ -73,9 +78,8 @@ fn Sheet.put_on(edit self, road: Road, cell: Int, text: Str, style: Style) {
 
 fn Sheet.draw_road(edit self, game: Game, index: Size) {
   road = game.traffic.roads[index]
-  line = if is_across(road) { road.kind.across } else { road.kind.down }
   for cell in 0..length(road) {
-    @put_on(road, cell, "{line}", road_style(game.traffic, index))
+    @put_on(road, cell, line(road), road_style(game.traffic, index))
   }
 
   for end in [road.from, road.to] { @put(spot_of(end), "o", palette.faint) }
@@ -109,6 +113,20 @@ fn Sheet.draw_cars(edit self, traffic: Traffic, index: Size, elapsed: Duration) 
         style,
       )
     }
+  }
+}
+
+// Dots a driver's route from home to work. The roads' own lines show between the dots.
+fn Sheet.draw_route(edit self, traffic: Traffic, driver: Size) {
+  route = traffic.drivers[driver].route
+  for leg, index in route.roads {
+    road = traffic.roads[index]
+    for cell in 0..length(road) {
+      mark = if cell % 3 == 1 { "•" } else { line(road) }
+      @put_on(road, cell, mark, palette.route)
+    }
+
+    @put(spot_of(route.junctions[leg]), "•", palette.route)
   }
 }
 

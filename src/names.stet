@@ -13,6 +13,15 @@ const road_names = """
   Kettle Lamb Mercer Needle Otter
   """
 
+const first_names = "Ada Bert Cleo Dev Edna Femi Gus Hana Ivor Jo"
+const surnames = "Abbott Bose Clegg Diaz Eze Finch"
+
+// There are sixty names, one for each driver.
+pub fn driver(index: Size) -> Text {
+  (firsts, lasts) = (first_names.words().list(), surnames.words().list())
+  "{firsts[index % firsts.size]} {lasts[index / firsts.size]}"
+}
+
 pub fn home(town: Town, junction: Junction) -> Text {
   home_names[
     town.commutes.find_where(commute => commute.home == junction) else panic("nobody lives there")

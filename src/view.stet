@@ -47,7 +47,9 @@ fn handle_keys(edit app: App) {
   }
 
   if ui.is_pressed(:char('.')) { app.game.pass_time() }
-  if ui.is_pressed(:char('w')) { app.is_waiting = true }
+  if ui.is_pressed(:char('w')) { app.start_waiting() }
+  if ui.is_pressed(:char('a')) { app.game.ask() }
+  if ui.is_pressed(:escape) { app.game.move_on() }
   if ui.is_pressed(:char(' ')) { app.game.use_cone() }
 }
 
@@ -78,7 +80,7 @@ fn draw(app: App, elapsed: Duration) -> Frame {
   put_legend(edit frame, 19)
   frame.put(1, 20, words.whereabouts(app.game), palette.strong)
   put_wrapped(edit frame, 1, 21, columns - 2, words.news(app.game))
-  frame.put(1, 23, "arrows walk  space cone  w wait  q quit", palette.faint)
+  frame.put(1, 23, "arrows walk  a ask  space cone  w wait  q quit", palette.faint)
   frame
 }
 

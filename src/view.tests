@@ -108,3 +108,11 @@ test "another key ends a wait" {
   _ = screen.press("{to_shortcut}  wk")
   expect screen.watch().contains("Shifting")
 }
+
+test "a driver says where he's going, and his route stays on the map while she follows it" {
+  expect screen_after("{to_shortcut}a")
+    .contains(each("The Elms to the Mill, by the new shortcut.", "42 of us", "•"))
+  expect screen_after("ja").contains("keeping off the new shortcut")
+  expect screen_after("{to_shortcut}aj").contains("•")
+  expect not screen_after("{to_shortcut}a{each("\x1b", "w", " ")}").contains("•")
+}

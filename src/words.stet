@@ -23,10 +23,32 @@ pub fn news(game: Game) -> Text {
     :closed(road, diverted) => "You close {names.road(town, road)}, and turn back {diverted.with_noun("car", "cars")}.\n{outlook(game)}"
     :reopened(road) =>
       "You pick up the cone. {names.road(town, road)} is open again.\n{outlook(game)}"
+    :asked(driver) => answer(game, driver)
+    :nobody_to_ask => "There are no cars here, and nobody to ask."
     :needs_a_road => "This is a junction. Step onto a road first."
     :no_cones_left => "All six cones are out. Go back and pick one up."
     :would_cut_off(journey) => "You can't close this one. There'd be no way from the {names.home(town, journey.home)} to the {names.workplace(town, journey.work)}."
   }
+}
+
+// What a stopped driver says. It's kept up to date for as long as his route is shown.
+fn answer(game: Game, index: Size) -> Text {
+  town = game.town
+  driver = game.traffic.drivers[index]
+  trip = "The {names.home(town, driver.journey.home)} to the {names.workplace(town, driver.journey.work)}"
+  way = if driver.route.roads.has(town.closures[0]) {
+    "by the new shortcut"
+  } else {
+    "keeping off the new shortcut"
+  }
+
+  now = minutes(game.traffic.journey_seconds(index))
+  company = match game.traffic.drivers.count(other => other == driver) {
+    1 => "Nobody else goes my way."
+    sharing => "{sharing} of us go this way."
+  }
+
+  "{names.driver(index)}: “{trip}, {way}.\n{company} It takes {now}. Before the shortcut it was {minutes(town.seconds_before[index])}.”"
 }
 
 // What has come of her latest change of cones.
