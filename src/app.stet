@@ -1,15 +1,27 @@
 // What lasts from the start of the program to its end.
+import ./atlas { blueprints }
 import ./game { Game }
 import ./town { TownNumber }
 
 pub data App {
   number: TownNumber,
   game: Game,
+  // The other towns that she has been to, each as she left it.
+  left: Map<TownNumber, Game> = Map(),
   // Time is passing by itself, until the traffic settles or she does something else.
   is_waiting: Bool = false,
 }
 
 pub fn App.new(number: TownNumber) -> App { App { number, game: Game(town.load(number)) } }
+
+// Goes this many towns forward or back. After the last town comes the first.
+pub fn App.travel(edit self, distance: Int) {
+  @left[@number] = @game
+  @number = (@number - 1 + distance).floor_mod(blueprints.size) + 1
+  @game = @left.swap_remove(@number) else Game(town.load(@number))
+}
+
+pub fn App.total_stars(self) -> Int { @game.stars + @left.values().sum(visit => visit.stars) }
 
 pub fn App.start_waiting(edit self) {
   @game.move_on()

@@ -1,4 +1,4 @@
-// One visit to one town: where she is, and what she can do. This knows nothing about the screen.
+// Her work in one town: where she is, and what she can do. This knows nothing about the screen.
 import ./score { Stars }
 import ./town { Town }
 import ./traffic { CutOff, Driver, Journey, NoConesLeft, Traffic }
@@ -29,7 +29,7 @@ pub type Game {
   pub readonly is_settled: Bool = false,
   // The settled total that her latest change of cones started from, if she has made one.
   pub readonly baseline_seconds: Int? = none,
-  // The most that she has earned on this visit. Only settled traffic counts.
+  // The most that she has earned in this town. Only settled traffic counts.
   pub readonly stars: Stars = 0,
 }
 
@@ -39,6 +39,9 @@ pub fn Game.new(take town: Town) -> Game {
   game.take_stock(game.traffic.drivers)
   game
 }
+
+// Puts the town back as she found it. She keeps her stars.
+pub fn Game.start_over(edit self) { self = Game { ..Game(@town), stars: @stars } }
 
 // The road that she's standing on, or none at a junction.
 pub fn Game.road(self) -> Size? { @spot.road(@traffic.roads) }

@@ -7,10 +7,15 @@ import screen_io { ScreenIo }
 import terminal
 import extra/term_ui as ui
 import ./app { App }
+import ./town { TownNumber }
 import ./view
 
 // Walk a jammed town, and find the roads that it would be better off without.
-data Options is cli.Cli {}
+data Options {
+  town: TownNumber = 1,  // the town to start in, from 1 to 8
+}
+
+Options is cli.Cli { town as "TOWN" }
 
 // How long the program has to finish after a signal such as SIGTERM.
 const time_to_stop = 5s
@@ -30,8 +35,8 @@ fn run_on_screen(edit app: App) -> ui.Ending {
 }
 
 fn main() -> u8 {
-  _ = cli.read<Options>("cones") catch e { return cli.report(e) }
-  var app = App(1)
+  options = cli.read<Options>("cones") catch e { return cli.report(e) }
+  var app = App(options.town)
   ending = run_on_screen(edit app) catch e {
     return io.report(1, "cones: can't use the terminal: {e}")
   }

@@ -36,3 +36,16 @@ test "it says so if there's no terminal" {
   Terminal.attached = false
   expect main() == 1 and Log.lines.any(line => line.contains("can't use the terminal"))
 }
+
+test "it starts in the town that's asked for" {
+  run_as_written()
+  Env.arguments = ["8"]
+  Stdin.after(1s, "q")
+  expect main() == 0 and Stdout.out.contains("Great Standstill")
+}
+
+test "a town that doesn't exist is refused" {
+  run_as_written()
+  Env.arguments = [each("0", "9", "x")]
+  expect main() == 2 and Stdout.out.is_empty()
+}

@@ -6,7 +6,7 @@ import ./traffic { Journey, Traffic }
 const driver_count = 60
 
 // Towns are numbered from 1, as the player sees them.
-pub type TownNumber = Int where 1 <= it <= blueprints.size
+pub type TownNumber = Int where 1 <= it <= blueprints.size, "must be from 1 to 8"
 
 pub type Flaw = shortcut_spares_someone | closure_is_no_help
 

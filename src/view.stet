@@ -8,6 +8,7 @@ import ./names
 import ./palette
 import ./panel
 import ./roads { Kind }
+import ./score
 import ./walk { Direction }
 import ./words
 
@@ -50,6 +51,9 @@ fn handle_keys(edit app: App) {
   if ui.is_pressed(:char('w')) { app.start_waiting() }
   if ui.is_pressed(:char('a')) { app.game.ask() }
   if ui.is_pressed(:escape) { app.game.move_on() }
+  if ui.is_pressed(:char('r')) { app.game.start_over() }
+  if ui.is_pressed(:char('n')) { app.travel(1) }
+  if ui.is_pressed(:char('p')) { app.travel(-1) }
   if ui.is_pressed(:char(' ')) { app.game.use_cone() }
 }
 
@@ -75,12 +79,25 @@ fn draw(app: App, elapsed: Duration) -> Frame {
   var frame = Frame.new((columns, rows))
   frame.put(1, 0, app.game.town.name, palette.strong)
   frame.append("  town {app.number} of {blueprints.size}", palette.faint)
+  all_stars = score.max_stars * blueprints.size
+  earned = if app.total_stars() == all_stars {
+    "Every town is moving!"
+  } else {
+    "★ {app.total_stars()} of {all_stars}"
+  }
+
+  frame.put(columns - 1 - earned.char_count(), 0, earned, palette.star)
   frame.put_frame(0, 1, map_view.draw(app.game, elapsed))
   frame.put_frame(map_view.size.0, 1, panel.draw(app.game))
   put_legend(edit frame, 19)
   frame.put(1, 20, words.whereabouts(app.game), palette.strong)
   put_wrapped(edit frame, 1, 21, columns - 2, words.news(app.game))
-  frame.put(1, 23, "arrows walk  a ask  space cone  w wait  q quit", palette.faint)
+  frame.put(
+    1,
+    23,
+    "arrows walk  a ask  space cone  w wait  r restart  n next  q quit",
+    palette.faint,
+  )
   frame
 }
 

@@ -116,3 +116,14 @@ test "a driver says where he's going, and his route stays on the map while she f
   expect screen_after("{to_shortcut}aj").contains("•")
   expect not screen_after("{to_shortcut}a{each("\x1b", "w", " ")}").contains("•")
 }
+
+test "n and p go round the towns, and each stays as she left it" {
+  expect screen_after("n").contains("town 2 of 8") and screen_after("p").contains("town 8 of 8")
+  expect screen_after("{to_shortcut} n").contains("★ 3 of 24")
+  expect screen_after("{to_shortcut} {each("np", "nnnnnnnn")}") == screen_after("{to_shortcut} ")
+}
+
+test "r starts the town over, and she keeps her stars" {
+  expect screen_after("{to_shortcut} r")
+    .contains(each("Now           36h 31m", "▲ ▲ ▲ ▲ ▲ ▲", "★ 3 of 24"))
+}

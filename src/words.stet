@@ -72,7 +72,7 @@ fn outlook(game: Game) -> Text {
   }
 
   praise = if score.stars(game.town, total) == score.max_stars {
-    " That meets the target!"
+    " On target! Press n for the next town."
   } else {
     ""
   }
