@@ -12,6 +12,7 @@ pub type News =
   | reopened(road: Size)
   | asked(driver: Size)
   | nobody_to_ask
+  | tip
   | needs_a_road
   | no_cones_left
   | would_cut_off(Journey)
@@ -26,6 +27,8 @@ pub type Game {
   // Her latest count of each road that she has seen.
   pub readonly notebook: Map<Size, Count> = Map(),
   pub readonly news: News = :arrived,
+  // The first tip says how many closures were tested, and each one after that names a road.
+  pub readonly tips_taken: Size = 0,
   pub readonly is_settled: Bool = false,
   // The settled total that her latest change of cones started from, if she has made one.
   pub readonly baseline_seconds: Int? = none,
@@ -98,6 +101,14 @@ fn Game.one_driver_per_route(self) -> List<Size> {
 
   found
 }
+
+pub fn Game.take_tip(edit self) {
+  if @tips_taken <= @town.closures.size { @tips_taken += 1 }
+  @news = :tip
+}
+
+// The tested closures that she has been told about.
+pub fn Game.tipped_roads(self) -> [Size] { @town.closures[..max(@tips_taken - 1, 0)] }
 
 // Lets go of what she was last told, so that the state of the traffic is reported in its place.
 pub fn Game.move_on(edit self) { @news = :nothing }

@@ -39,6 +39,7 @@ pub fn draw(game: Game, elapsed: Duration) -> Frame {
 
   for index, count in game.notebook { sheet.draw_count(game.traffic.roads[index], count) }
   if game.news is :asked(driver) { sheet.draw_route(game.traffic, driver) }
+  for index in game.tipped_roads() { sheet.draw_tip(game.traffic.roads[index]) }
   sheet.draw_places(game)
   sheet.put(game.spot, "@", palette.worker)
   sheet.frame
@@ -129,6 +130,8 @@ fn Sheet.draw_route(edit self, traffic: Traffic, driver: Size) {
     @put(spot_of(route.junctions[leg]), "•", palette.route)
   }
 }
+
+fn Sheet.draw_tip(edit self, road: Road) { @put_on(road, length(road) / 2, "×", palette.tip) }
 
 // A count goes below its road, or to the right of it.
 fn Sheet.draw_count(edit self, road: Road, count: Count) {

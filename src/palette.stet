@@ -8,6 +8,7 @@ pub const faint = Style { color: :numbered(244) }
 pub const worker = Style { color: :numbered(16), background: :numbered(226), bold: true }
 pub const cone = Style { color: :numbered(208), bold: true }
 pub const route = Style { color: :numbered(231), background: :numbered(25), bold: true }
+pub const tip = Style { ..cone, reverse: true }
 pub const home = Style { color: :cyan, bold: true }
 pub const workplace = Style { color: :magenta, bold: true }
 

@@ -50,6 +50,7 @@ fn handle_keys(edit app: App) {
   if ui.is_pressed(:char('.')) { app.game.pass_time() }
   if ui.is_pressed(:char('w')) { app.start_waiting() }
   if ui.is_pressed(:char('a')) { app.game.ask() }
+  if ui.is_pressed(:char('t')) { app.game.take_tip() }
   if ui.is_pressed(:escape) { app.game.move_on() }
   if ui.is_pressed(:char('r')) { app.game.start_over() }
   if ui.is_pressed(:char('n')) { app.travel(1) }
@@ -95,7 +96,7 @@ fn draw(app: App, elapsed: Duration) -> Frame {
   frame.put(
     1,
     23,
-    "arrows walk  a ask  space cone  w wait  r restart  n next  q quit",
+    "arrows walk  a ask  space cone  w wait  t tip  r restart  n next  q quit",
     palette.faint,
   )
   frame

@@ -127,3 +127,10 @@ test "r starts the town over, and she keeps her stars" {
   expect screen_after("{to_shortcut} r")
     .contains(each("Now           36h 31m", "▲ ▲ ▲ ▲ ▲ ▲", "★ 3 of 24"))
 }
+
+test "tips give the number of cones, and then each road, which stays marked" {
+  expect screen_after("nnt").contains("with 2 cones") and screen_after("nnt").count("×") == 0
+  expect screen_after("nntt").contains("Cone 1 of 2 went on Dyers Alley")
+  expect screen_after("nnttttt").contains("Cone 2 of 2")
+  expect screen_after("nntttw").count("×") == 2
+}

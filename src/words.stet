@@ -25,6 +25,7 @@ pub fn news(game: Game) -> Text {
       "You pick up the cone. {names.road(town, road)} is open again.\n{outlook(game)}"
     :asked(driver) => answer(game, driver)
     :nobody_to_ask => "There are no cars here, and nobody to ask."
+    :tip => tip(game)
     :needs_a_road => "This is a junction. Step onto a road first."
     :no_cones_left => "All six cones are out. Go back and pick one up."
     :would_cut_off(journey) => "You can't close this one. There'd be no way from the {names.home(town, journey.home)} to the {names.workplace(town, journey.work)}."
@@ -49,6 +50,17 @@ fn answer(game: Game, index: Size) -> Text {
   }
 
   "{names.driver(index)}: “{trip}, {way}.\n{company} It takes {now}. Before the shortcut it was {minutes(town.seconds_before[index])}.”"
+}
+
+fn tip(game: Game) -> Text {
+  count = game.town.closures.size
+  tipped = game.tipped_roads()
+  road = tipped.last() else {
+    together = if count > 2 { " Some only help together." } else { "" }
+    return "The county surveyor rings back: “I met the target with {count.with_noun("cone", "cones")}.{together}” Press t again to be told where."
+  }
+
+  "The surveyor: “Cone {tipped.size} of {count} went on {names.road(game.town, road)}.” You mark it with a ×."
 }
 
 // What has come of her latest change of cones.
