@@ -10,6 +10,7 @@ pub data App {
   left: Map<TownNumber, Game> = Map(),
   // Time is passing by itself, until the traffic settles or she does something else.
   is_waiting: Bool = false,
+  is_reading_help: Bool = true,
 }
 
 pub fn App.new(number: TownNumber) -> App { App { number, game: Game(town.load(number)) } }

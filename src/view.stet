@@ -3,6 +3,7 @@ import extra/term_ui as ui
 import extra/tui { Frame, Run }
 import ./app { App }
 import ./atlas { blueprints }
+import ./help
 import ./map_view
 import ./names
 import ./palette
@@ -26,12 +27,24 @@ table keys_for(direction: Direction) -> [tui.Key; 2] {
 // This runs again after every key or timer, so the state only changes inside a handler.
 pub fn show(edit app: App) {
   if ui.is_pressed(:char('q')) { ui.quit() }
-  handle_keys(edit app)
+  if app.is_reading_help { handle_help_keys(edit app) } else { handle_keys(edit app) }
 
   // Each tick also has the cars drawn again.
   if ui.every("tick", tick) and app.is_waiting { app.keep_waiting() }
   elapsed = ui.elapsed()
-  ui.canvas((edit frame) => put_centered(edit frame, draw(app, elapsed)))
+  ui.canvas((edit frame) => {
+    put_centered(
+      edit frame,
+      if app.is_reading_help { help.draw((columns, rows)) } else { draw(app, elapsed) },
+    )
+  })
+}
+
+fn handle_help_keys(edit app: App) {
+  closing_keys: List<tui.Key> = [:enter, :escape, :char(' '), :char('?')]
+  for key in closing_keys {
+    if ui.is_pressed(key) { app.is_reading_help = false }
+  }
 }
 
 fn handle_keys(edit app: App) {
@@ -51,6 +64,7 @@ fn handle_keys(edit app: App) {
   if ui.is_pressed(:char('w')) { app.start_waiting() }
   if ui.is_pressed(:char('a')) { app.game.ask() }
   if ui.is_pressed(:char('t')) { app.game.take_tip() }
+  if ui.is_pressed(:char('?')) { app.is_reading_help = true }
   if ui.is_pressed(:escape) { app.game.move_on() }
   if ui.is_pressed(:char('r')) { app.game.start_over() }
   if ui.is_pressed(:char('n')) { app.travel(1) }
@@ -96,7 +110,7 @@ fn draw(app: App, elapsed: Duration) -> Frame {
   frame.put(
     1,
     23,
-    "arrows walk  a ask  space cone  w wait  t tip  r restart  n next  q quit",
+    "arrows walk  a ask  space cone  w wait  t tip  n next town  ? help  q quit",
     palette.faint,
   )
   frame

@@ -8,7 +8,7 @@ const to_shortcut = "llllljjjjjjj"
 type Screen { app: App, session: ui.Session }
 
 fn Screen.new(number: town.TownNumber = 1) -> Screen {
-  Screen { app: App(number), session: ui.Session.new((80, 24)) }
+  Screen { app: App { ..App(number), is_reading_help: false }, session: ui.Session.new((80, 24)) }
 }
 
 // Returns the text on the screen after these keys are typed.
@@ -133,4 +133,13 @@ test "tips give the number of cones, and then each road, which stays marked" {
   expect screen_after("nntt").contains("Cone 1 of 2 went on Dyers Alley")
   expect screen_after("nnttttt").contains("Cone 2 of 2")
   expect screen_after("nntttw").count("×") == 2
+}
+
+test "the game opens on its story, where keys don't reach the town" {
+  var screen = Screen { ..Screen(), app: App(1) }
+  expect screen.press("lln").contains("The Woman with Cones")
+  expect screen.press(each("\r", " ", "?")) == screen_after("")
+  expect screen.press("?").contains("The Woman with Cones")
+  _ = screen.press("q")
+  expect screen.session.has_quit()
 }
