@@ -16,6 +16,7 @@ import ./words
 const columns = 80
 const rows = 24
 const tick = 100ms
+const key_reminder = "arrows walk  a ask  space cone  w wait  t tip  n next town  ? help  q quit"
 
 table keys_for(direction: Direction) -> [tui.Key; 2] {
   :north => [:up, :char('k')]
@@ -33,10 +34,8 @@ pub fn show(edit app: App) {
   if ui.every("tick", tick) and app.is_waiting { app.keep_waiting() }
   elapsed = ui.elapsed()
   ui.canvas((edit frame) => {
-    put_centered(
-      edit frame,
-      if app.is_reading_help { help.draw((columns, rows)) } else { draw(app, elapsed) },
-    )
+    page = if app.is_reading_help { help.draw((columns, rows)) } else { draw(app, elapsed) }
+    put_centered(edit frame, page)
   })
 }
 
@@ -74,13 +73,8 @@ fn handle_keys(edit app: App) {
 
 fn put_centered(edit frame: Frame, screen: Frame) {
   if frame.columns < columns or frame.rows < rows {
-    put_wrapped(
-      edit frame,
-      0,
-      0,
-      frame.columns,
-      "Make the window at least {columns} by {rows}, or press q to quit.",
-    )
+    advice = "Make the window at least {columns} by {rows}, or press q to quit."
+    put_wrapped(edit frame, 0, 0, frame.columns, advice)
   } else {
     frame.put_frame((frame.columns - columns) / 2, (frame.rows - rows) / 2, screen)
   }
@@ -92,6 +86,17 @@ fn put_wrapped(edit frame: Frame, column: Int, row: Int, width: Size, text: Str)
 
 fn draw(app: App, elapsed: Duration) -> Frame {
   var frame = Frame.new((columns, rows))
+  put_heading(edit frame, app)
+  frame.put_frame(0, 1, map_view.draw(app.game, elapsed))
+  frame.put_frame(map_view.size.0, 1, panel.draw(app.game))
+  put_legend(edit frame, 19)
+  frame.put(1, 20, words.whereabouts(app.game), palette.strong)
+  put_wrapped(edit frame, 1, 21, columns - 2, words.news(app.game))
+  frame.put(1, 23, key_reminder, palette.faint)
+  frame
+}
+
+fn put_heading(edit frame: Frame, app: App) {
   frame.put(1, 0, app.game.town.name, palette.strong)
   frame.append("  town {app.number} of {blueprints.size}", palette.faint)
   all_stars = score.max_stars * blueprints.size
@@ -102,23 +107,13 @@ fn draw(app: App, elapsed: Duration) -> Frame {
   }
 
   frame.put(columns - 1 - earned.char_count(), 0, earned, palette.star)
-  frame.put_frame(0, 1, map_view.draw(app.game, elapsed))
-  frame.put_frame(map_view.size.0, 1, panel.draw(app.game))
-  put_legend(edit frame, 19)
-  frame.put(1, 20, words.whereabouts(app.game), palette.strong)
-  put_wrapped(edit frame, 1, 21, columns - 2, words.news(app.game))
-  frame.put(
-    1,
-    23,
-    "arrows walk  a ask  space cone  w wait  t tip  n next town  ? help  q quit",
-    palette.faint,
-  )
-  frame
 }
 
 fn put_legend(edit frame: Frame, row: Int) {
-  entries = Kind.all.map(
-    kind => "{kind.across}{kind.across} {kind.name} {names.minutes(kind.seconds_when_empty)}+{kind.seconds_per_car}s"
-  )
+  entries = Kind.all.map(kind => {
+    time = "{names.minutes(kind.seconds_when_empty)}+{kind.seconds_per_car}s"
+    "{kind.across}{kind.across} {kind.name} {time}"
+  })
+
   frame.put(1, row, "{entries.join("  ")} a car", palette.faint)
 }

@@ -111,8 +111,8 @@ test "another key ends a wait" {
 
 test "a driver says where he's going, and his route stays on the map while she follows it" {
   expect screen_after("{to_shortcut}a")
-    .contains(each("The Elms to the Mill, by the new shortcut.", "42 of us", "•"))
-  expect screen_after("ja").contains("keeping off the new shortcut")
+    .contains(each("from the Elms to the Mill, by the new shortcut.", "42 of us", "•"))
+  expect screen_after("ja").contains("not by the shortcut")
   expect screen_after("{to_shortcut}aj").contains("•")
   expect not screen_after("{to_shortcut}a{each("\x1b", "w", " ")}").contains("•")
 }

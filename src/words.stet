@@ -2,6 +2,8 @@
 import ./game { Game }
 import ./names { minutes }
 import ./score
+import ./town { Town }
+import ./traffic { Journey }
 
 // Where she is, and how the road's time comes from its count.
 pub fn whereabouts(game: Game) -> Text {
@@ -12,15 +14,20 @@ pub fn whereabouts(game: Game) -> Text {
   kind = game.traffic.roads[index].kind
   cars = game.traffic.cars_on(index)
   sum = "{minutes(kind.seconds_when_empty)} + {cars} × {kind.seconds_per_car}s"
-  "{name} has {cars.with_noun("car", "cars")}, so it takes {sum} = {minutes(game.traffic.road_seconds(index))}."
+  time = minutes(game.traffic.road_seconds(index))
+  "{name} has {cars.with_noun("car", "cars")}, so it takes {sum} = {time}."
 }
 
 pub fn news(game: Game) -> Text {
   town = game.town
   match game.news {
     :nothing => outlook(game)
-    :arrived => "Since the new shortcut opened, every commute in {town.name} has become longer. Which roads would they be better off without?"
-    :closed(road, diverted) => "You close {names.road(town, road)}, and turn back {diverted.with_noun("car", "cars")}.\n{outlook(game)}"
+    :arrived => "Since the new shortcut opened, every commute in {town.name} has become longer. "
+      + "Which roads would they be better off without?"
+    :closed(road, diverted) => {
+      cars = diverted.with_noun("car", "cars")
+      "You close {names.road(town, road)}, and turn back {cars}.\n{outlook(game)}"
+    }
     :reopened(road) =>
       "You pick up the cone. {names.road(town, road)} is open again.\n{outlook(game)}"
     :asked(driver) => answer(game, driver)
@@ -28,28 +35,33 @@ pub fn news(game: Game) -> Text {
     :tip => tip(game)
     :needs_a_road => "This is a junction. Step onto a road first."
     :no_cones_left => "All six cones are out. Go back and pick one up."
-    :would_cut_off(journey) => "You can't close this one. There'd be no way from the {names.home(town, journey.home)} to the {names.workplace(town, journey.work)}."
+    :would_cut_off(journey) => "You can't close this one. There'd be no way {trip(town, journey)}."
   }
+}
+
+fn trip(town: Town, journey: Journey) -> Text {
+  "from the {names.home(town, journey.home)} to the {names.workplace(town, journey.work)}"
 }
 
 // What a stopped driver says. It's kept up to date for as long as his route is shown.
 fn answer(game: Game, index: Size) -> Text {
   town = game.town
   driver = game.traffic.drivers[index]
-  trip = "The {names.home(town, driver.journey.home)} to the {names.workplace(town, driver.journey.work)}"
   way = if driver.route.roads.has(town.closures[0]) {
     "by the new shortcut"
   } else {
-    "keeping off the new shortcut"
+    "not by the shortcut"
   }
 
   now = minutes(game.traffic.journey_seconds(index))
+  once = minutes(town.seconds_before[index])
   company = match game.traffic.drivers.count(other => other == driver) {
     1 => "Nobody else goes my way."
     sharing => "{sharing} of us go this way."
   }
 
-  "{names.driver(index)}: “{trip}, {way}.\n{company} It takes {now}. Before the shortcut it was {minutes(town.seconds_before[index])}.”"
+  "{names.driver(index)}: “I'm going {trip(town, driver.journey)}, {way}.\n"
+    + "{company} It takes {now}. Before the shortcut it was {once}.”"
 }
 
 fn tip(game: Game) -> Text {
@@ -57,10 +69,12 @@ fn tip(game: Game) -> Text {
   tipped = game.tipped_roads()
   road = tipped.last() else {
     together = if count > 2 { " Some only help together." } else { "" }
-    return "The county surveyor rings back: “I met the target with {count.with_noun("cone", "cones")}.{together}” Press t again to be told where."
+    cones = count.with_noun("cone", "cones")
+    return "The surveyor: “I met the target with {cones}.{together}”\nPress t again to hear where."
   }
 
-  "The surveyor: “Cone {tipped.size} of {count} went on {names.road(game.town, road)}.” You mark it with a ×."
+  name = names.road(game.town, road)
+  "The surveyor: “Cone {tipped.size} of {count} went on {name}.” You mark it with a ×."
 }
 
 // What has come of her latest change of cones.
