@@ -112,14 +112,18 @@ test "the tested closures give just the tested total, however long she takes bet
   expect game.traffic.total_seconds() == game.town.best_seconds and game.stars == 3
 }
 
-test "they earn three stars in any order, with no waiting between them" (seed: u32) {
+test "they earn three stars in any order, with no waiting, whatever she tried first" (seed: u32) {
   var rng = random.new(seed)
   var game = Game(town.load(rng.between(1, 8)))
+  for _ in 0..rng.below(4) { game.use_cone_on(rng.below(game.traffic.roads.size)) }
+  game.wait()
+  for road in copy game.traffic.closed { game.use_cone_on(road) }
+
   var closures = copy game.town.closures
   rng.shuffle(edit closures)
   for road in closures { game.use_cone_on(road) }
   game.wait()
-  expect game.stars == 3
+  expect score.stars(game.town, game.traffic.total_seconds()) == 3
 }
 
 test "closing the shortcut earns a star in every town" {

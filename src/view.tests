@@ -1,6 +1,9 @@
 // A Session runs the view with no terminal.
 
+import random
+import ./game { Game }
 import ./town
+import ./walk { Spot }
 
 // In the first town, this walks from the Elms onto the shortcut.
 const to_shortcut = "llllljjjjjjj"
@@ -142,4 +145,48 @@ test "the game opens on its story, where keys don't reach the town" {
   expect screen.press("?").contains("The Woman with Cones")
   _ = screen.press("q")
   expect screen.session.has_quit()
+}
+
+// Returns the keys for the shortest walk from where she is onto this road.
+fn keys_to(game: Game, road: Size) -> Text {
+  var found = Map.of_pairs([(game.spot, Text())]), queue: List<Spot> = [game.spot]
+  loop {
+    spot = queue.remove(0)
+    keys = found.get(spot) else panic("a queued spot has been found")
+    if spot.road(game.traffic.roads) == road { return keys }
+    for direction in Direction.all {
+      :char(letter) = keys_for(direction)[1] else panic("each direction has a letter")
+      next = spot.step(direction, game.traffic.roads) else continue
+      if found.has(next) { continue }
+      found[next] = "{keys}{letter}"
+      queue.push(next)
+    }
+  }
+}
+
+test "the whole game can be won from the keyboard, by following the tips" {
+  set_time_limit(120s)
+  var screen = Screen()
+  for _ in blueprints {
+    _ = screen.press("ttttttt")
+    for road in copy screen.app.game.tipped_roads() {
+      expect screen.press("{keys_to(screen.app.game, road)} ").contains("You close")
+    }
+
+    _ = screen.press("w")
+    expect screen.watch().contains("On target!")
+    _ = screen.press("n")
+  }
+
+  expect screen.press("").contains("Every town is moving!")
+}
+
+test "whatever she does, she's on the map and the news fits its two lines" (seed: u32) {
+  var rng = random.new(seed)
+  var screen = Screen(rng.between(1, blueprints.size))
+  keys = ["hhh", "jjj", "kkk", "lll", "h", "j", " ", " ", "a", "a", "t", "w", "."]
+  for _ in 0..15 {
+    expect screen.press(keys[rng.below(keys.size)]).count("@") == 1
+    expect tui.wrap([Run { text: words.news(screen.app.game) }], columns - 2).size <= 2
+  }
 }

@@ -34,6 +34,12 @@ fn main() {
   wait_for(terminal, edit screen, "Little Wending")
   terminal.add("llllljjjjjjj ".bytes)
   wait_for(terminal, edit screen, "You close")
+
+  // The town before the first is the last, which is the largest.
+  terminal.add("p".bytes)
+  wait_for(terminal, edit screen, "Great Standstill")
+  terminal.add("l w".bytes)
+  wait_for(terminal, edit screen, "The traffic has settled")
   terminal.add("q".bytes)
 
   // Read to the end, since it can't end while the terminal's buffer is full.
