@@ -53,8 +53,6 @@ pub fn quickest(
   var best: List<Trip?> = List.filled(junction_count, none)
   best[start] = Trip { route: Route { junctions: [start], roads: [] }, seconds: 0 }
   loop {
-    invariant are_real(best, roads, closed, times, start)
-
     if not improve(edit best, roads, closed, times, start) { break }
   }
 

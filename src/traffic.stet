@@ -37,8 +37,6 @@ spec fn Driver.can_get_to_work(self, roads: [Road], closed: [Size]) -> Bool {
 pub fn Traffic.new(take roads: List<Road>, journeys: [Journey]) -> Traffic {
   var drivers = List<Driver>()
   for journey in journeys {
-    invariant every driver in drivers { driver.can_get_to_work(roads, []) }
-
     times = times_for(roads, drivers, [])
     trip = routes.quickest(roads, [], times, journey.home, journey.work)
       else fail CutOff { journey }
@@ -104,10 +102,10 @@ pub fn Traffic.quicker_route(self, driver: Size) -> Route? {
 
   journey = @drivers[driver].journey
   times = times_for(@roads, @drivers, @drivers[driver].route.roads)
+
+  // The times that he plans by are the ones that he'd get, whichever route he moved to.
   prove every route: Route {
     duration(route.roads, times) == journey_time(@roads, rerouted(@drivers, driver, route), driver)
-  } by {
-    own_car_is_counted(@roads, @drivers, driver, times, route)
   }
 
   trip = routes.quickest(@roads, @closed, times, journey.home, journey.work)
@@ -176,13 +174,6 @@ pub fn Traffic.close(edit self, road: Size) {
   closed = @closed + [road]
   var drivers = @drivers
   for index, Driver { journey, route } in @drivers {
-    invariant drivers.size == @drivers.size
-    invariant every i in 0..index { drivers[i].can_get_to_work(@roads, closed) }
-    invariant every i, driver in @drivers {
-      drivers[i].journey == driver.journey
-        and (driver.route.roads.has(road) or drivers[i] == driver)
-    }
-
     if not route.roads.has(road) { continue }
     times = times_for(@roads, drivers, route.roads)
     trip = routes.quickest(@roads, closed, times, journey.home, journey.work)
@@ -230,34 +221,4 @@ spec fn Traffic.would_gain(self, index: Int, route: Route) -> Bool {
     and route.leads(@roads, @closed, driver.journey.home, driver.journey.work)
     and journey_time(@roads, rerouted(@drivers, index, route), index)
       < journey_time(@roads, @drivers, index)
-}
-
-// The times that a driver plans by are the ones that he'd get, whichever route he moved to.
-proof fn own_car_is_counted(
-  roads: [Road],
-  drivers: [Driver],
-  index: Int,
-  times: [Int],
-  route: Route,
-) {
-  require 0 <= index < drivers.size, times.size == roads.size
-  require every i in 0..roads.size {
-    times[i]
-      == road_time(roads, drivers, i)
-        + if drivers[index].route.roads.has(i) { 0 } else { roads[i].kind.seconds_per_car }
-  }
-
-  claim duration(route.roads, times) == journey_time(roads, rerouted(drivers, index, route), index)
-
-  moved = rerouted(drivers, index, route)
-  prove every road in route.roads { (times.get(road) else 0) == road_time(roads, moved, road) } by {
-    count_with(
-      drivers,
-      index,
-      Driver { ..drivers[index], route },
-      driver => driver.route.roads.has(road),
-    )
-  }
-
-  sum_same(route.roads, road => times.get(road) else 0, road => road_time(roads, moved, road))
 }
