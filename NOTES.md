@@ -3,7 +3,7 @@
 ## Open questions about the spec
 - **May she cut someone off, and lose?** The spec says that she tries not to. Here the cone is refused, and she's told whose journey it would have cut.
 - **What about a driver whose road is coned off?** He may only change to a quicker route, but his own is gone. A closed road counts as taking forever, so he's diverted at once, to the quickest route that's open.
-- **Must every town be new?** The spec doesn't say where towns come from. Here they're drawn in advance, and their closures are tested each time one is loaded.
+- **Must every town be new?** The spec doesn't say where towns come from. Here there are eight, drawn in advance, and their closures are tested each time one is loaded.
 
 ## Rules that must always hold
 1. A driver only leaves an open route for one that's strictly quicker, with his own car counted on it.
@@ -12,3 +12,12 @@
 4. She has six cones, and never more than six roads are closed.
 5. In every town the shortcut has made every commute longer, and there's a closure that was tested and helps.
 6. The traffic always settles, and when the game says that it has, no driver has a quicker route.
+
+## Other rules
+- Roads run both ways, and cars in either direction count toward one time.
+- One cone closes one road. It can't go on a junction, and it doesn't stop her from walking through.
+- Time passes only when she steps, stands or waits. Asking, moving a cone and walking into a wall take none, and the moving arrows are only a picture.
+- Drivers reconsider in a fixed order, which starts over whenever a cone is moved. Nothing is random.
+- From a junction she counts, and can ask on, every road that meets there. A count gets a `?` once any driver in town has changed route.
+- She gets a star for each 30% of the tested closures' saving, so the target is 90% of it. Only settled traffic counts. Stars are never taken away, and tips cost nothing.
+- Any town can be visited at any time, and stays as she left it. Nothing is saved when the program ends.
