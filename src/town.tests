@@ -1,3 +1,5 @@
+import ./score
+
 fn each_town() -> Town { load(each(1..=blueprints.size)) }
 
 // In thousandths of the opening total.
@@ -18,7 +20,7 @@ test "closing the shortcut saves at least 5%, and all the closures at least 13%"
   expect town.saving(town.best_seconds) >= 130
 }
 
-test "each of a town's closures is worth its cone" {
+test "leaving out any one of the surveyor's closures loses at least 2.5%" {
   town = each_town()
   for road in town.closures {
     without = total_after(town.opening, town.closures.filter(other => other != road))
@@ -26,8 +28,17 @@ test "each of a town's closures is worth its cone" {
   }
 }
 
-test "the towns need more and more cones, up to all six" {
+test "the surveyor lists more and more closures, up to six" {
   expect blueprints.map(blueprint => blueprint.closures.size) == [1, 1, 2, 2, 3, 4, 5, 6]
+}
+
+test "towns 5 and 8 can be won with fewer cones than the surveyor used" {
+  (number, letters) = each((5, "jp lr"), (8, "hn gm ms"))
+  town = load(number)
+  drawing = Drawing(blueprints[number - 1].drawing)
+  closures = letters.words().map(ends => drawing.road_between(ends))
+  expect closures.size < town.closures.size
+  expect score.stars(town, total_after(town.opening, closures)) == 3
 }
 
 test "a town whose shortcut does no harm fails its survey" {
