@@ -95,9 +95,9 @@ pub fn Traffic.total_seconds(self) -> Int {
 
 // Returns the driver's quickest route, if it's strictly quicker than the one that he's on.
 pub fn Traffic.quicker_route(self, driver: Size) -> Route? {
-  claim if result is some(route) { @would_gain(driver, route) }
-  claim if result is none {
-    every route: Route { not @would_gain(driver, route) }
+  claim (result is none) == @snapshot().is_content(driver)
+  claim if result is some(route) {
+    @snapshot().would_gain(driver, route) and @snapshot().is_quickest(driver, route)
   }
 
   journey = @drivers[driver].journey
@@ -114,6 +114,9 @@ pub fn Traffic.quicker_route(self, driver: Size) -> Route? {
 }
 
 fn Traffic.reconsider(edit self, driver: Size) {
+  claim @drivers == rerouted(old @drivers, driver, @drivers[driver].route)
+  claim (old self).snapshot().is_selfish_choice(driver, @drivers[driver].route)
+
   // He stays as he is, or else he alone moves and his journey really is quicker afterward.
   claim @drivers == old @drivers
     or (@drivers == rerouted(old @drivers, driver, @drivers[driver].route)
@@ -131,11 +134,7 @@ pub fn Traffic.step(edit self) {
 }
 
 pub fn Traffic.is_settled(self) -> Bool {
-  claim if result {
-    every driver in 0..@drivers.size {
-      every route: Route { not @would_gain(driver, route) }
-    }
-  }
+  claim result == @snapshot().is_everyone_content()
 
   for driver in 0..@drivers.size {
     if @quicker_route(driver) is not none { return false }
@@ -215,10 +214,48 @@ spec fn has_no_route(roads: [Road], closed: [Size], journey: Journey) -> Bool {
   every route: Route { not route.leads(roads, closed, journey.home, journey.work) }
 }
 
-// This route is open to the driver, and he'd get to work sooner if he alone moved to it.
-spec fn Traffic.would_gain(self, index: Int, route: Route) -> Bool {
+// The traffic as a driver finds it when he has to choose, which may be partway through a change.
+pub spec data Snapshot { roads: List<Road>, closed: List<Size>, drivers: List<Driver> }
+
+pub spec fn Traffic.snapshot(self) -> Snapshot {
+  Snapshot { roads: @roads, closed: @closed, drivers: @drivers }
+}
+
+spec fn Snapshot.is_open_to(self, index: Int, route: Route) -> Bool {
   @drivers.get(index) is some(driver)
     and route.leads(@roads, @closed, driver.journey.home, driver.journey.work)
-    and journey_time(@roads, rerouted(@drivers, index, route), index)
-      < journey_time(@roads, @drivers, index)
+}
+
+// What the driver's journey would take if he alone moved to this route.
+spec fn Snapshot.time_by(self, index: Int, route: Route) -> Int {
+  journey_time(@roads, rerouted(@drivers, index, route), index)
+}
+
+// This route is open to the driver, and he'd get to work sooner if he alone moved to it.
+spec fn Snapshot.would_gain(self, index: Int, route: Route) -> Bool {
+  @is_open_to(index, route) and @time_by(index, route) < journey_time(@roads, @drivers, index)
+}
+
+// This route is open to the driver, and no other would get him to work sooner.
+spec fn Snapshot.is_quickest(self, index: Int, route: Route) -> Bool {
+  @is_open_to(index, route) and every other: Route {
+    if @is_open_to(index, other) { @time_by(index, route) <= @time_by(index, other) }
+  }
+}
+
+spec fn Snapshot.is_content(self, index: Int) -> Bool {
+  every route: Route { not @would_gain(index, route) }
+}
+
+pub spec fn Snapshot.is_everyone_content(self) -> Bool {
+  every index in 0..@drivers.size { @is_content(index) }
+}
+
+// The driver keeps his route if no other is strictly quicker, and otherwise takes the quickest.
+spec fn Snapshot.is_selfish_choice(self, index: Int, route: Route) -> Bool {
+  if @is_content(index) {
+    @drivers.get(index) is some(driver) and route == driver.route
+  } else {
+    @would_gain(index, route) and @is_quickest(index, route)
+  }
 }
