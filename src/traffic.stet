@@ -28,6 +28,10 @@ pub type Traffic {
   claim every driver in @drivers { driver.can_get_to_work(@roads, @closed) }
   // She has six cones.
   claim @closed.size <= 6
+  // It's always some driver's turn, if there are any.
+  claim @turn < max(@drivers.size, 1)
+  // Nothing changes the roads, or anyone's home or job.
+  claim every method { @has_same_town_as(old self) }
 
 spec fn Driver.can_get_to_work(self, roads: [Road], closed: [Size]) -> Bool {
   @route.leads(roads, closed, @journey.home, @journey.work)
@@ -127,8 +131,34 @@ fn Traffic.reconsider(edit self, driver: Size) {
 
 // A few drivers reconsider, one after another, so that each sees what the last one did.
 pub fn Traffic.step(edit self) {
-  for _ in 0..min(drivers_per_step, @drivers.size) {
+  claim @is_one_step_after(old self)
+
+  // No more than four drivers change route.
+  claim range_list(0, @drivers.size).count(i => @drivers[i] != (old @drivers)[i]) <= 4
+
+  spec before = self
+  for done in 0..min(drivers_per_step, @drivers.size) {
+    invariant @is_turns_after(before, done)
+    invariant range_list(0, @drivers.size).count(i => @drivers[i] != before.drivers[i]) <= done
+
+    spec found = @drivers
+    spec count = @drivers.size
+    prove place_in_line(@turn, before.turn, count) == done
     @reconsider(@turn)
+    prove at_turn_of(@turn, before.turn, before.drivers, @drivers) == found
+    prove every i in 0..count {
+      if place_in_line(i, before.turn, count) < done {
+        at_turn_of(i, before.turn, before.drivers, @drivers)
+          == at_turn_of(i, before.turn, before.drivers, found)
+      }
+    }
+
+    proof count_differs_at(
+      range_list(0, count),
+      @turn,
+      i => @drivers[i] != before.drivers[i],
+      i => found[i] != before.drivers[i],
+    )
     @turn = (@turn + 1) % @drivers.size
   }
 }
@@ -253,9 +283,51 @@ pub spec fn Snapshot.is_everyone_content(self) -> Bool {
 
 // The driver keeps his route if no other is strictly quicker, and otherwise takes the quickest.
 spec fn Snapshot.is_selfish_choice(self, index: Int, route: Route) -> Bool {
+  opaque
   if @is_content(index) {
     @drivers.get(index) is some(driver) and route == driver.route
   } else {
     @would_gain(index, route) and @is_quickest(index, route)
   }
+}
+
+pub spec fn Traffic.has_same_town_as(self, before: Traffic) -> Bool {
+  @roads == before.roads
+    and @drivers.size == before.drivers.size
+    and every i, driver in before.drivers { @drivers[i].journey == driver.journey }
+}
+
+// How many drivers go ahead of this one, in a round of `count` that starts with `first`.
+spec fn place_in_line(index: Int, first: Int, count: Int) -> Int {
+  if index >= first { index - first } else { index - first + count }
+}
+
+// The drivers as this one finds them, in a round that starts with `first`. Those ahead of him are
+// as they'll be `after` it, and the rest as they were `before`.
+spec fn at_turn_of(index: Int, first: Int, before: [Driver], after: [Driver]) -> [Driver] {
+  if not (0 <= index < before.size and 0 <= first < before.size == after.size) { return before }
+  if index >= first {
+    before[..first] + after[first..index] + before[index..]
+  } else {
+    after[..index] + before[index..first] + after[first..]
+  }
+}
+
+// The next `count` drivers have each made a selfish choice in turn, and nothing else has changed.
+spec fn Traffic.is_turns_after(self, before: Traffic, count: Int) -> Bool {
+  @has_same_town_as(before)
+    and @closed == before.closed
+    and (@drivers.is_empty() or @turn == (before.turn + count) % @drivers.size)
+    and every index, driver in @drivers {
+      if place_in_line(index, before.turn, @drivers.size) < count {
+        drivers = at_turn_of(index, before.turn, before.drivers, @drivers)
+        Snapshot { ..before.snapshot(), drivers }.is_selfish_choice(index, driver.route)
+      } else {
+        driver == before.drivers[index]
+      }
+    }
+}
+
+pub spec fn Traffic.is_one_step_after(self, before: Traffic) -> Bool {
+  @is_turns_after(before, min(4, @drivers.size))
 }

@@ -63,6 +63,20 @@ test "a driver counts his own car, and doesn't move for a tie" {
   expect traffic.is_settled() and traffic.drivers == before
 }
 
+test "drivers reconsider four at a time, and start over when a cone is moved" {
+  var traffic = Traffic.new(List.filled(3, Road { from: 0, to: 7, kind: :lane }), commuters(30))
+  for road in [1, 2] { traffic.close(road) }
+  traffic.reopen(1)
+  for moved in [4, 8] {
+    traffic.step()
+    for index, driver in traffic.drivers { expect driver.route.roads == [Int(index < moved)] }
+  }
+
+  traffic.reopen(2)
+  traffic.step()
+  expect traffic.cars_on(2) == 4 and traffic.drivers[..4].all(driver => driver.route.roads == [2])
+}
+
 test "cars are counted by the way they're going, and both ways slow a road" {
   traffic = settled(diamond[..1], [
     Journey { home: 1, work: 0 },
