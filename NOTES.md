@@ -2,7 +2,7 @@
 
 ## Open questions about the spec
 - **May she cut someone off, and lose?** The spec says that she tries not to. Here the cone is refused, and she's told whose journey it would have cut.
-- **What about a driver whose road is coned off?** He may only change to a quicker route, but his own is gone. A closed road counts as taking forever, so he's diverted at once, to the quickest route that's open.
+- **What about a driver whose road is coned off?** He may only change to a quicker route, but his own is gone. A closed road counts as taking forever, so he's diverted at once, to the quickest route that's open. The road's drivers go one at a time, and each counts the cars that were diverted before him.
 - **Must every town be new?** The spec doesn't say where towns come from. Here there are eight, drawn in advance, and their closures are tested each time one is loaded.
 
 ## Rules that must always hold

@@ -1,7 +1,7 @@
 // The drivers, and how they choose their routes. No count of cars is stored: each is taken from the
 // drivers' routes when it's needed, so none can go stale.
 import ./roads { Junction, Road }
-import ./routes { Route, duration }
+import ./routes { Route, Trip, duration }
 
 pub const cone_count = 6
 
@@ -39,6 +39,16 @@ spec fn Driver.can_get_to_work(self, roads: [Road], closed: [Size]) -> Bool {
 
 // The drivers set out one at a time, each by the route that's quickest just then.
 pub fn Traffic.new(take roads: List<Road>, journeys: [Journey]) -> Traffic {
+  claim if succeeds {
+    result.roads == roads
+      and result.closed.is_empty()
+      and result.drivers.map(driver => driver.journey) == journeys
+  }
+
+  claim if fails CutOff(refusal) {
+    journeys.has(refusal.journey) and has_no_route(roads, [], refusal.journey)
+  }
+
   var drivers = List<Driver>()
   for journey in journeys {
     times = times_for(roads, drivers, [])
@@ -97,6 +107,25 @@ pub fn Traffic.total_seconds(self) -> Int {
   total
 }
 
+// Returns the open route that would get this driver to work soonest, with his own car counted on
+// it.
+fn quickest_for(roads: [Road], closed: [Size], drivers: [Driver], index: Size) -> Trip? {
+  require index < drivers.size
+  spec now = Snapshot { roads, closed, drivers }
+  claim (result is none) == has_no_route(roads, closed, drivers[index].journey)
+  claim if result is some(trip) {
+    now.is_quickest(index, trip.route) and trip.seconds == now.time_by(index, trip.route)
+  }
+
+  Driver { journey, route } = drivers[index]
+  times = times_for(roads, drivers, route.roads)
+
+  // The times that he plans by are the ones that he'd get, whichever route he moved to.
+  prove every other: Route { duration(other.roads, times) == now.time_by(index, other) }
+
+  routes.quickest(roads, closed, times, journey.home, journey.work)
+}
+
 // Returns the driver's quickest route, if it's strictly quicker than the one that he's on.
 pub fn Traffic.quicker_route(self, driver: Size) -> Route? {
   claim (result is none) == @snapshot().is_content(driver)
@@ -104,16 +133,7 @@ pub fn Traffic.quicker_route(self, driver: Size) -> Route? {
     @snapshot().would_gain(driver, route) and @snapshot().is_quickest(driver, route)
   }
 
-  journey = @drivers[driver].journey
-  times = times_for(@roads, @drivers, @drivers[driver].route.roads)
-
-  // The times that he plans by are the ones that he'd get, whichever route he moved to.
-  prove every route: Route {
-    duration(route.roads, times) == journey_time(@roads, rerouted(@drivers, driver, route), driver)
-  }
-
-  trip = routes.quickest(@roads, @closed, times, journey.home, journey.work)
-    else panic("a driver always has a route")
+  trip = quickest_for(@roads, @closed, @drivers, driver) else panic("a driver always has a route")
   if trip.seconds < @journey_seconds(driver) { trip.route } else { none }
 }
 
@@ -186,9 +206,15 @@ pub fn Traffic.close(edit self, road: Size) {
   claim if fails { identical(self, old self) } else { @closed == old @closed + [road] }
   claim (fails NoConesLeft) == ((old @closed).size == 6)
 
-  // A cone is never refused for a journey that still has some way round.
-  claim if fails CutOff(_) {
-    any driver in @drivers { has_no_route(@roads, @closed + [road], driver.journey) }
+  // A refusal names a journey that somebody makes, and that would have no way round.
+  claim if fails CutOff(refusal) {
+    @drivers.any(driver => driver.journey == refusal.journey)
+      and has_no_route(@roads, @closed + [road], refusal.journey)
+  }
+
+  // Each of the road's drivers takes the quickest open route, given where the cars are by then.
+  claim if succeeds {
+    @snapshot().has_diverted(road, old @drivers, @drivers.size) and @turn == 0
   }
 
   // Nobody else changes route, and nobody changes home or job.
@@ -203,11 +229,18 @@ pub fn Traffic.close(edit self, road: Size) {
   closed = @closed + [road]
   var drivers = @drivers
   for index, Driver { journey, route } in @drivers {
+    invariant drivers.size == @drivers.size
+    invariant every i in index..drivers.size { drivers[i] == @drivers[i] }
+    invariant Snapshot { roads: @roads, closed, drivers }.has_diverted(road, @drivers, index)
+
     if not route.roads.has(road) { continue }
-    times = times_for(@roads, drivers, route.roads)
-    trip = routes.quickest(@roads, closed, times, journey.home, journey.work)
-      else fail CutOff { journey }
+    spec found = drivers
+    trip = quickest_for(@roads, closed, drivers, index) else fail CutOff { journey }
     drivers[index].route = trip.route
+    prove at_turn_of(index, 0, @drivers, drivers) == found
+    prove every i in 0..index {
+      at_turn_of(i, 0, @drivers, drivers) == at_turn_of(i, 0, @drivers, found)
+    }
   }
 
   (@drivers, @closed, @turn) = (drivers, closed, 0)
@@ -216,6 +249,7 @@ pub fn Traffic.close(edit self, road: Size) {
 // Picks a cone up. Drivers find the road again as their turns come round.
 pub fn Traffic.reopen(edit self, road: Size) {
   claim @drivers == old @drivers and @closed == (old @closed).filter(other => other != road)
+  claim @turn == 0
 
   @closed.retain(other => other != road)
   @turn = 0
@@ -330,4 +364,16 @@ spec fn Traffic.is_turns_after(self, before: Traffic, count: Int) -> Bool {
 
 pub spec fn Traffic.is_one_step_after(self, before: Traffic) -> Bool {
   @is_turns_after(before, min(4, @drivers.size))
+}
+
+// Of the first `count` drivers, those who were on this road have each taken the quickest route in
+// turn.
+spec fn Snapshot.has_diverted(self, road: Size, before: [Driver], count: Int) -> Bool {
+  before.size == @drivers.size and every index, driver in @drivers {
+    if index < count and before[index].route.roads.has(road) {
+      Snapshot { ..self, drivers: at_turn_of(index, 0, before, @drivers) }.is_quickest(
+        index, driver.route,
+      )
+    }
+  }
 }

@@ -125,6 +125,20 @@ test "the last road to a workplace can't be closed" {
   expect traffic == before
 }
 
+test "a refusal names the journey that's cut off, and not one that could go round" {
+  spur = Road { from: 7, to: 8, kind: :lane }
+  stranded = Journey { home: 0, work: 8 }
+  var traffic = settled(diamond + [spur], commuters(3) + [stranded] + commuters(3))
+  expect traffic.close(5) fails CutOff { journey: stranded }
+}
+
+test "diverted drivers go one at a time, so they don't all pile onto one road" {
+  lane = Road { from: 0, to: 7, kind: :lane }
+  var traffic = settled([Road { ..lane, kind: :alley }, lane, lane], commuters(10))
+  traffic.close(0)
+  expect traffic.cars_on(each(1, 2)) == 5
+}
+
 test "a seventh road can't be closed until a cone is picked up" {
   var traffic = settled(List.filled(8, Road { from: 0, to: 7, kind: :lane }), commuters(8))
   for road in 0..6 { traffic.close(road) }
