@@ -22,6 +22,9 @@ pub spec fn Route.leads(
     }
 }
 
+// The route uses no road twice, so its driver is just one car on each.
+pub spec fn Route.never_doubles_back(self) -> Bool { @roads.all_distinct(road => road) }
+
 // How long these roads take together, if `times` has the time of every road in town.
 pub spec fn duration(taken: [Size], times: [Int]) -> Int {
   taken.sum(road => times.get(road) else 0)
@@ -39,8 +42,11 @@ pub fn quickest(
   end: Junction,
 ) -> Trip? {
   require times.size == roads.size
+  proved require every seconds in times { seconds >= 0 }
+  claim terminates
   claim if result is some(trip) {
     trip.route.leads(roads, closed, start, end)
+      and trip.route.never_doubles_back()
       and trip.seconds == duration(trip.route.roads, times)
   }
 
@@ -53,6 +59,8 @@ pub fn quickest(
   var best: List<Trip?> = List.filled(junction_count, none)
   best[start] = Trip { route: Route { junctions: [start], roads: [] }, seconds: 0 }
   loop {
+    decreases (unreached(best), seconds_in_all(best))
+
     if not improve(edit best, roads, closed, times, start) { break }
   }
 
@@ -74,11 +82,15 @@ fn improve(
   start: Junction,
 ) -> Bool {
   proved require times.size == roads.size, are_real(best, roads, closed, times, start)
+  proved require every seconds in times { seconds >= 0 }
   claim are_real(best, roads, closed, times, start)
+  claim if result { is_progress(old best, best) }
   claim result or every i, road in roads { closed.has(i) or is_no_help(best, road, times[i]) }
 
+  spec before = best
   var has_improved = false
   for index, road in roads {
+    invariant if has_improved { is_progress(before, best) } else { best == before }
     invariant are_real(best, roads, closed, times, start)
     invariant has_improved
       or every i in 0..index { closed.has(i) or is_no_help(best, roads[i], times[i]) }
@@ -123,8 +135,22 @@ spec fn are_real(
     if best[end] is some(trip) {
       trip.route.leads(roads, closed, start, end)
         and trip.seconds == duration(trip.route.roads, times)
+        and trip.seconds >= 0
+        and trip.route.never_doubles_back()
+        // No junction on the way is any farther off, so going back to one is never quicker.
+        and every junction in trip.route.junctions { is_within(best[junction], trip.seconds) }
     }
   }
+}
+
+spec fn unreached(best: [Trip?]) -> Int { best.count(found => found is none) }
+
+spec fn seconds_in_all(best: [Trip?]) -> Int { best.sum(found => found?.seconds else 0) }
+
+// The search has reached another junction, or else has reached the same ones sooner.
+spec fn is_progress(before: [Trip?], after: [Trip?]) -> Bool {
+  unreached(after) < unreached(before)
+    or (unreached(after) == unreached(before) and seconds_in_all(after) < seconds_in_all(before))
 }
 
 // Neither end of this road can be reached any sooner by driving along it.

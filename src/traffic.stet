@@ -26,6 +26,7 @@ pub type Traffic {
 }
   // Nobody is cut off.
   claim every driver in @drivers { driver.can_get_to_work(@roads, @closed) }
+  claim every driver in @drivers { driver.route.never_doubles_back() }
   // She has six cones.
   claim @closed.size <= 6
   // It's always some driver's turn, if there are any.
@@ -114,7 +115,9 @@ fn quickest_for(roads: [Road], closed: [Size], drivers: [Driver], index: Size) -
   spec now = Snapshot { roads, closed, drivers }
   claim (result is none) == has_no_route(roads, closed, drivers[index].journey)
   claim if result is some(trip) {
-    now.is_quickest(index, trip.route) and trip.seconds == now.time_by(index, trip.route)
+    now.is_quickest(index, trip.route)
+      and trip.route.never_doubles_back()
+      and trip.seconds == now.time_by(index, trip.route)
   }
 
   Driver { journey, route } = drivers[index]
