@@ -25,6 +25,8 @@ pub type Town {
 }
 
 pub fn load(number: TownNumber) -> Town {
+  claim terminates
+
   survey(blueprints[number - 1]) catch _ { panic("town {number} fails its survey") }
 }
 

@@ -1,5 +1,7 @@
 // The drivers, and how they choose their routes. No count of cars is stored: each is taken from the
 // drivers' routes when it's needed, so none can go stale.
+part settling
+
 import ./roads { Junction, Road }
 import ./routes { Route, Trip, duration }
 
@@ -149,7 +151,11 @@ fn Traffic.reconsider(edit self, driver: Size) {
     or (@drivers == rerouted(old @drivers, driver, @drivers[driver].route)
       and journey_time(@roads, @drivers, driver) < journey_time(@roads, old @drivers, driver))
 
-  if @quicker_route(driver) is some(route) { @drivers[driver].route = route }
+  claim @drivers == old @drivers or potential(@roads, @drivers) < potential(@roads, old @drivers)
+
+  route = @quicker_route(driver) else return
+  proof potential_follows_the_mover(@roads, @drivers, driver, route)
+  @drivers[driver].route = route
 }
 
 // A few drivers reconsider, one after another, so that each sees what the last one did.
@@ -159,10 +165,17 @@ pub fn Traffic.step(edit self) {
   // No more than four drivers change route.
   claim range_list(0, @drivers.size).count(i => @drivers[i] != (old @drivers)[i]) <= 4
 
+  // Unless it had settled already, the traffic is nearer to settling.
+  claim (old self).snapshot().is_everyone_content() or @unrest() < (old self).unrest()
+
   spec before = self
   for done in 0..min(drivers_per_step, @drivers.size) {
     invariant @is_turns_after(before, done)
     invariant range_list(0, @drivers.size).count(i => @drivers[i] != before.drivers[i]) <= done
+    invariant potential(@roads, @drivers) < potential(@roads, before.drivers)
+      or (@drivers == before.drivers and every i in 0..@drivers.size {
+        place_in_line(i, before.turn, @drivers.size) >= done or before.snapshot().is_content(i)
+      })
 
     spec found = @drivers
     spec count = @drivers.size
@@ -196,10 +209,16 @@ pub fn Traffic.is_settled(self) -> Bool {
   true
 }
 
-// This ends because each change lowers Rosenthal's potential by the time that the driver saves.
-// That's the sum of what every road would take with one car, two cars and so on up to its count.
+// settling.stet has the reason why this ends.
 pub fn Traffic.settle(edit self) {
-  while not @is_settled() { @step() }
+  claim terminates
+  claim @snapshot().is_everyone_content() and @closed == old @closed
+
+  while not @is_settled() {
+    decreases @unrest()
+
+    @step()
+  }
 }
 
 // Sets a cone down on an open road. Its drivers are diverted at once, since any open route is
