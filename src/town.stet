@@ -1,7 +1,7 @@
 // Builds a town from its blueprint, and tests its closures on the same traffic that she will meet.
 import ./atlas { Blueprint, blueprints }
 import ./drawing { Drawing }
-import ./traffic { Journey, Traffic }
+import ./traffic { Journey, Traffic, journey_time }
 
 const driver_count = 60
 
@@ -23,6 +23,12 @@ pub type Town {
   // The total travel time that those closures gave.
   pub readonly best_seconds: Int,
 }
+  claim @opening.snapshot().is_everyone_content() and @opening.closed.is_empty()
+  // The survey checks these two, so there's no way to make a town that skips it.
+  claim @seconds_before.size == @opening.drivers.size and every driver, before in @seconds_before {
+    before < journey_time(@opening.roads, @opening.drivers, driver)
+  }
+  claim @best_seconds < @opening.total_time()
 
 pub fn load(number: TownNumber) -> Town {
   claim terminates

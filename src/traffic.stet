@@ -103,7 +103,7 @@ pub fn Traffic.journey_seconds(self, driver: Size) -> Int {
 }
 
 pub fn Traffic.total_seconds(self) -> Int {
-  claim result == range_list(0, @drivers.size).sum(driver => journey_time(@roads, @drivers, driver))
+  claim result == @total_time()
 
   var total = 0
   for driver in 0..@drivers.size { total += @journey_seconds(driver) }
@@ -286,9 +286,13 @@ spec fn road_time(roads: [Road], drivers: [Driver], index: Size) -> Int {
   road.kind.seconds_when_empty + road.kind.seconds_per_car * cars
 }
 
-spec fn journey_time(roads: [Road], drivers: [Driver], index: Int) -> Int {
+pub spec fn journey_time(roads: [Road], drivers: [Driver], index: Int) -> Int {
   driver = drivers.get(index) else return 0
   driver.route.roads.sum(road => road_time(roads, drivers, road))
+}
+
+pub spec fn Traffic.total_time(self) -> Int {
+  range_list(0, @drivers.size).sum(driver => journey_time(@roads, @drivers, driver))
 }
 
 spec fn rerouted(drivers: [Driver], index: Int, route: Route) -> [Driver] {
