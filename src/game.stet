@@ -29,17 +29,35 @@ pub type Game {
   pub readonly news: News = :arrived,
   // The first tip says how many closures were tested, and each one after that names a road.
   pub readonly tips_taken: Size = 0,
-  pub readonly is_settled: Bool = false,
+  pub readonly is_settled: Bool = true,
   // The settled total that her latest change of cones started from, if she has made one.
   pub readonly baseline_seconds: Int? = none,
   // The most that she has earned in this town. Only settled traffic counts.
   pub readonly stars: Stars = 0,
 }
+  // "Settled" is never out of date.
+  claim @is_settled == @traffic.snapshot().is_everyone_content()
+  // A fresh count is exact.
+  claim every road, count in @notebook {
+    if count.is_fresh {
+      count.cars == @traffic.drivers.count(driver => driver.route.roads.has(road))
+    }
+  }
+  // She has all the stars that settled traffic deserves.
+  claim if @is_settled { @stars >= @deserved_stars() }
+  // Stars are never lost, and she only gains those that settled traffic deserves.
+  claim every method {
+    @stars == old @stars or (@stars > old @stars and @is_settled and @stars == @deserved_stars())
+  }
+
+spec fn Game.deserved_stars(self) -> Int { score.deserved_stars(@town, @traffic.total_time()) }
 
 // She starts outside the first of the homes.
 pub fn Game.new(take town: Town) -> Game {
+  claim result.stars == 0 and result.traffic == town.opening
+
   var game = Game { traffic: town.opening, spot: walk.spot_of(town.commutes[0].home), town }
-  game.take_stock(game.traffic.drivers)
+  game.count_cars()
   game
 }
 
@@ -61,22 +79,27 @@ pub fn Game.walk(edit self, direction: Direction) {
 
 // Lets one step's worth of time go by.
 pub fn Game.pass_time(edit self) {
-  before = @traffic.drivers
-  @traffic.step()
-  @take_stock(before)
+  var traffic = @traffic
+  traffic.step()
+  @set_traffic(traffic)
 }
 
-// Follows anything that may have moved the cars or her.
-fn Game.take_stock(edit self, drivers_before: [Driver]) {
+// Every change to the traffic comes through here, along with all that depends on it.
+fn Game.set_traffic(edit self, take traffic: Traffic) {
+  if traffic.drivers != @traffic.drivers {
+    for _, edit count in @notebook { count.is_fresh = false }
+  }
+
+  @traffic = traffic
   @is_settled = @traffic.is_settled()
   if @is_settled {
     @stars = max(@stars, score.stars(@town, @traffic.total_seconds()))
   }
 
-  if @traffic.drivers != drivers_before {
-    for _, edit count in @notebook { count.is_fresh = false }
-  }
+  @count_cars()
+}
 
+fn Game.count_cars(edit self) {
   for road in @spot.roads_in_sight(@traffic.roads) {
     @notebook[road] = Count { cars: @traffic.cars_on(road) }
   }
@@ -120,20 +143,28 @@ pub fn Game.use_cone(edit self) {
     return
   }
 
-  before = @traffic
-  @news = if @traffic.closed.has(road) { @pick_up(road) } else { @set_down(road) }
-  if @is_settled and @traffic.closed != before.closed { @baseline_seconds = before.total_seconds() }
-  @take_stock(before.drivers)
+  var traffic = @traffic
+  @news = if traffic.closed.has(road) {
+    pick_up(edit traffic, road)
+  } else {
+    set_down(edit traffic, road)
+  }
+
+  if @is_settled and traffic.closed != @traffic.closed {
+    @baseline_seconds = @traffic.total_seconds()
+  }
+
+  @set_traffic(traffic)
 }
 
-fn Game.pick_up(edit self, road: Size) -> News {
-  @traffic.reopen(road)
+fn pick_up(edit traffic: Traffic, road: Size) -> News {
+  traffic.reopen(road)
   :reopened(road)
 }
 
-fn Game.set_down(edit self, road: Size) -> News {
-  diverted = @traffic.cars_on(road)
-  @traffic.close(road) catch e {
+fn set_down(edit traffic: Traffic, road: Size) -> News {
+  diverted = traffic.cars_on(road)
+  traffic.close(road) catch e {
     return match e {
       NoConesLeft(_) => :no_cones_left
       CutOff(cut_off) => :would_cut_off(cut_off.journey)
