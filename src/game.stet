@@ -1,7 +1,7 @@
 // Her work in one town: where she is, and what she can do. This knows nothing about the screen.
 import ./score { Stars }
 import ./town { Town }
-import ./traffic { CutOff, Driver, Journey, NoConesLeft, Traffic }
+import ./traffic { CutOff, Driver, Journey, NoConesLeft, Traffic, has_no_route }
 import ./walk { Direction, Spot }
 
 // The last thing that happened that she should be told about.
@@ -49,6 +49,8 @@ pub type Game {
   claim every method {
     @stars == old @stars or (@stars > old @stars and @is_settled and @stars == @deserved_stars())
   }
+  // Nothing else that she does takes any time, or moves a car or a cone.
+  claim every pub method except [walk, pass_time, use_cone, start_over] { @traffic == old @traffic }
 
 spec fn Game.deserved_stars(self) -> Int { score.deserved_stars(@town, @traffic.total_time()) }
 
@@ -62,13 +64,23 @@ pub fn Game.new(take town: Town) -> Game {
 }
 
 // Puts the town back as she found it. She keeps her stars.
-pub fn Game.start_over(edit self) { self = Game { ..Game(@town), stars: @stars } }
+pub fn Game.start_over(edit self) {
+  claim @traffic == @town.opening
+
+  self = Game { ..Game(@town), stars: @stars }
+}
 
 // The road that she's standing on, or none at a junction.
 pub fn Game.road(self) -> Size? { @spot.road(@traffic.roads) }
 
 // Walking into a wall takes no time.
 pub fn Game.walk(edit self, direction: Direction) {
+  claim if (old @spot).step(direction, @traffic.roads) is some(next) {
+    @spot == next and @traffic.is_one_step_after(old @traffic)
+  } else {
+    identical(self, old self)
+  }
+
   @spot = @spot.step(direction, @traffic.roads) else return
   if @news is :nobody_to_ask | :needs_a_road | :no_cones_left | :would_cut_off(_) {
     @news = :nothing
@@ -79,6 +91,11 @@ pub fn Game.walk(edit self, direction: Direction) {
 
 // Lets one step's worth of time go by.
 pub fn Game.pass_time(edit self) {
+  claim @traffic.is_one_step_after(old @traffic)
+
+  // So waiting always comes to an end.
+  claim old @is_settled or @traffic.unrest() < (old @traffic).unrest()
+
   var traffic = @traffic
   traffic.step()
   @set_traffic(traffic)
@@ -86,6 +103,13 @@ pub fn Game.pass_time(edit self) {
 
 // Every change to the traffic comes through here, along with all that depends on it.
 fn Game.set_traffic(edit self, take traffic: Traffic) {
+  claim @traffic == traffic and @spot == old @spot and @news == old @news
+
+  // What she can see is always freshly counted.
+  claim every road in @spot.roads_in_sight(@traffic.roads) {
+    @notebook.get(road) is some(count) and count.is_fresh
+  }
+
   if traffic.drivers != @traffic.drivers {
     for _, edit count in @notebook { count.is_fresh = false }
   }
@@ -138,6 +162,12 @@ pub fn Game.move_on(edit self) { @news = :nothing }
 
 // Sets a cone down on her road, or picks up the one that's there.
 pub fn Game.use_cone(edit self) {
+  claim if (old self).road() is some(road) {
+    tells_what_happened(@news, road, old @traffic, @traffic)
+  } else {
+    @news is :needs_a_road and @traffic == old @traffic
+  }
+
   road = @road() else {
     @news = :needs_a_road
     return
@@ -163,6 +193,9 @@ fn pick_up(edit traffic: Traffic, road: Size) -> News {
 }
 
 fn set_down(edit traffic: Traffic, road: Size) -> News {
+  require not traffic.closed.has(road)
+  claim tells_what_happened(result, road, old traffic, traffic)
+
   diverted = traffic.cars_on(road)
   traffic.close(road) catch e {
     return match e {
@@ -172,4 +205,25 @@ fn set_down(edit traffic: Traffic, road: Size) -> News {
   }
 
   :closed(road, diverted)
+}
+
+// This news is true of using a cone on her road.
+spec fn tells_what_happened(news: News, her_road: Size, before: Traffic, after: Traffic) -> Bool {
+  if before.closed.has(her_road) {
+    return news == :reopened(her_road)
+      and after.closed == before.closed.filter(other => other != her_road)
+      and after.drivers == before.drivers
+  }
+
+  match news {
+    :closed(road, diverted) => road == her_road
+      and after.closed == before.closed + [road]
+      and diverted == before.drivers.count(driver => driver.route.roads.has(road))
+      and after.snapshot().has_diverted(road, before.drivers)
+    :would_cut_off(journey) => after == before
+      and before.drivers.any(driver => driver.journey == journey)
+      and has_no_route(before.roads, before.closed + [her_road], journey)
+    :no_cones_left => after == before and before.closed.size == 6
+    else => false
+  }
 }

@@ -235,9 +235,7 @@ pub fn Traffic.close(edit self, road: Size) {
   }
 
   // Each of the road's drivers takes the quickest open route, given where the cars are by then.
-  claim if succeeds {
-    @snapshot().has_diverted(road, old @drivers, @drivers.size) and @turn == 0
-  }
+  claim if succeeds { @snapshot().has_diverted(road, old @drivers) and @turn == 0 }
 
   // Nobody else changes route, and nobody changes home or job.
   claim @drivers.size == (old @drivers).size
@@ -253,7 +251,7 @@ pub fn Traffic.close(edit self, road: Size) {
   for index, Driver { journey, route } in @drivers {
     invariant drivers.size == @drivers.size
     invariant every i in index..drivers.size { drivers[i] == @drivers[i] }
-    invariant Snapshot { roads: @roads, closed, drivers }.has_diverted(road, @drivers, index)
+    invariant Snapshot { roads: @roads, closed, drivers }.has_diverted_first(index, road, @drivers)
 
     if not route.roads.has(road) { continue }
     spec found = drivers
@@ -300,7 +298,7 @@ spec fn rerouted(drivers: [Driver], index: Int, route: Route) -> [Driver] {
   drivers.with_item_at(index, Driver { ..driver, route })
 }
 
-spec fn has_no_route(roads: [Road], closed: [Size], journey: Journey) -> Bool {
+pub spec fn has_no_route(roads: [Road], closed: [Size], journey: Journey) -> Bool {
   every route: Route { not route.leads(roads, closed, journey.home, journey.work) }
 }
 
@@ -389,12 +387,13 @@ spec fn Traffic.is_turns_after(self, before: Traffic, count: Int) -> Bool {
 }
 
 pub spec fn Traffic.is_one_step_after(self, before: Traffic) -> Bool {
+  opaque
   @is_turns_after(before, min(4, @drivers.size))
 }
 
 // Of the first `count` drivers, those who were on this road have each taken the quickest route in
 // turn.
-spec fn Snapshot.has_diverted(self, road: Size, before: [Driver], count: Int) -> Bool {
+spec fn Snapshot.has_diverted_first(self, count: Int, road: Size, before: [Driver]) -> Bool {
   before.size == @drivers.size and every index, driver in @drivers {
     if index < count and before[index].route.roads.has(road) {
       Snapshot { ..self, drivers: at_turn_of(index, 0, before, @drivers) }.is_quickest(
@@ -402,4 +401,11 @@ spec fn Snapshot.has_diverted(self, road: Size, before: [Driver], count: Int) ->
       )
     }
   }
+}
+
+// All this road's drivers have taken the quickest route in turn, and nobody else has moved.
+pub spec fn Snapshot.has_diverted(self, road: Size, before: [Driver]) -> Bool {
+  opaque
+  @has_diverted_first(before.size, road, before)
+    and every index, driver in before { driver.route.roads.has(road) or @drivers[index] == driver }
 }
