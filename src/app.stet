@@ -3,26 +3,46 @@ import ./atlas { blueprints }
 import ./game { Game }
 import ./town { TownNumber }
 
-pub data App {
-  number: TownNumber,
-  game: Game,
+pub type App {
+  pub readonly number: TownNumber,
+  pub game: Game,
   // The other towns that she has been to, each as she left it.
   left: Map<TownNumber, Game> = Map(),
   // Time is passing by itself, until the traffic settles or she does something else.
-  is_waiting: Bool = false,
-  is_reading_help: Bool = true,
+  pub is_waiting: Bool = false,
+  pub is_reading_help: Bool = true,
+}
+  // No town is in two places, so none has its stars counted twice.
+  claim not @left.has(@number)
+
+pub spec fn App.stars_earned(self) -> Int { @game.stars + @left.values().sum(visit => visit.stars) }
+
+// A town that she has been to, as it is now.
+spec fn App.visit_to(self, number: TownNumber) -> Game? {
+  if number == @number { @game } else { @left.get(number) }
 }
 
 pub fn App.new(number: TownNumber) -> App { App { number, game: Game(town.load(number)) } }
 
 // Goes this many towns forward or back. After the last town comes the first.
 pub fn App.travel(edit self, distance: Int) {
+  claim @stars_earned() == (old self).stars_earned()
+
+  // Every town stays as she left it.
+  claim every number: TownNumber {
+    (old self).visit_to(number) is none or identical(@visit_to(number), (old self).visit_to(number))
+  }
+
   @left[@number] = @game
   @number = (@number - 1 + distance).floor_mod(blueprints.size) + 1
   @game = @left.swap_remove(@number) else Game(town.load(@number))
 }
 
-pub fn App.total_stars(self) -> Int { @game.stars + @left.values().sum(visit => visit.stars) }
+pub fn App.total_stars(self) -> Int {
+  claim result == @stars_earned()
+
+  @game.stars + @left.values().sum(visit => visit.stars)
+}
 
 pub fn App.start_waiting(edit self) {
   @game.move_on()

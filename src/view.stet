@@ -27,6 +27,9 @@ table keys_for(direction: Direction) -> [tui.Key; 2] {
 
 // This runs again after every key or timer, so the state only changes inside a handler.
 pub fn show(edit app: App) {
+  // No key or timer ever takes a star away.
+  claim app.stars_earned() >= (old app).stars_earned()
+
   if ui.is_pressed(:char('q')) { ui.quit() }
   if app.is_reading_help { handle_help_keys(edit app) } else { handle_keys(edit app) }
 

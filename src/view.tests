@@ -11,7 +11,9 @@ const to_shortcut = "llllljjjjjjj"
 type Screen { app: App, session: ui.Session }
 
 fn Screen.new(number: town.TownNumber = 1) -> Screen {
-  Screen { app: App { ..App(number), is_reading_help: false }, session: ui.Session.new((80, 24)) }
+  var app = App(number)
+  app.is_reading_help = false
+  Screen { app, session: ui.Session.new((80, 24)) }
 }
 
 // Returns the text on the screen after these keys are typed.
