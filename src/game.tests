@@ -85,9 +85,11 @@ fn Game.act(edit self, choice: u8) {
 }
 
 test "a fresh count is always right, and so is the word that traffic has settled" (
+  number: town.TownNumber,
   choices: [u8; 40],
 ) {
-  var game = first_town()
+  set_time_limit(120s)
+  var game = Game(town.load(number))
   for choice in choices {
     game.act(choice)
     expect game.is_settled == game.traffic.is_settled()

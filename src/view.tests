@@ -2,6 +2,7 @@
 
 import random
 import ./game { Game }
+import ./roads { Road }
 import ./town
 import ./walk { Spot }
 
@@ -191,4 +192,91 @@ test "whatever she does, she's on the map and the news fits its two lines" (seed
     expect screen.press(keys[rng.below(keys.size)]).count("@") == 1
     expect tui.wrap([Run { text: words.news(screen.app.game) }], columns - 2).size <= 2
   }
+}
+
+// She can see a road from anywhere along it, including both ends.
+fn can_see(spot: Spot, road: Road) -> Bool {
+  (from, to) = (walk.spot_of(road.from), walk.spot_of(road.to))
+  from.x <= spot.x <= to.x and from.y <= spot.y <= to.y
+}
+
+// Reads the count beside a road off the screen, going by where she's drawn.
+fn count_shown(lines: [List<Char>], her_spot: Spot, road: Road) -> Text {
+  her_row = lines.find_where(line => line.has('@')) else panic("she isn't drawn")
+  her_column = lines[her_row].find('@') else panic("she's in that row")
+  start = walk.spot_of(road.from)
+  (right, below) = if road.to == road.from + 1 { (4, 1) } else { (1, 2) }
+  var count = ""
+  line = lines[her_row + start.y - her_spot.y + below]
+  for cell in line[min(her_column + (start.x - her_spot.x) * 2 + right, line.size)..] {
+    if cell is not '0'..='9' | '?' { break }
+    count.push_char(cell)
+  }
+
+  count
+}
+
+// Presses a key, and compares the screen with the traffic and with `counts`, a plain notebook.
+fn Screen.press_and_check(edit self, key: Str, edit counts: List<Text>) {
+  before = @app.game.traffic.drivers
+  text = @press(key)
+  game = @app.game
+  lines = text.lines().map(line => line.char_list())
+  for index, road in game.traffic.roads {
+    edit count = counts[index]
+    if can_see(game.spot, road) {
+      count = "{game.traffic.drivers.count(driver => driver.route.roads.has(index))}"
+    } else if game.traffic.drivers != before and not count.is_empty() {
+      count = "{count.trim_suffix("?")}?"
+    }
+
+    expect count_shown(lines, game.spot, road) == count
+  }
+
+  is_settled = game.traffic.is_settled()
+  status = if is_settled { "Settled  " } else { "Shifting…" }
+  earned = "★".repeat(game.stars) + "☆".repeat(3 - game.stars)
+  expect text.contains("{status}         {earned}")
+  expect is_settled or not (text.contains("has settled") or text.contains("On target!"))
+  expect text.contains("Now{names.hours(game.traffic.total_seconds()).pad_start(18)}")
+}
+
+test "in every town, the screen's counts, total, stars and Settled are right after each key" {
+  set_time_limit(120s)
+  number = each(1..=blueprints.size)
+  var screen = Screen(number), rng = random.new(number)
+  var counts = List.filled(screen.app.game.traffic.roads.size, Text())
+  screen.press_and_check("", edit counts)
+
+  // Picking the shortcut's cone up again is sure to unsettle the traffic.
+  shortcut = screen.app.game.town.closures[0]
+  for road in [shortcut, rng.below(counts.size), shortcut, rng.below(counts.size)] {
+    for key in "{keys_to(screen.app.game, road)} .".chars {
+      screen.press_and_check("{key}", edit counts)
+    }
+  }
+}
+
+test "the legend gives each kind of road's time" {
+  expect screen_after("")
+    .contains("┄┄ alley 0:30+1s  ── lane 0:20+10s  ━━ street 3:20+4s  ══ avenue 9:00+1s a car")
+}
+
+test "a cone on a road that nobody uses changes nothing, and she's told so" {
+  var screen = Screen(8)
+  traffic = screen.app.game.traffic
+  unused = List.filled_by(traffic.roads.size, road => traffic.cars_on(road)).find(0)
+    else panic("every road is used")
+  expect screen.press("{keys_to(screen.app.game, unused)} ")
+    .contains(each("turn back 0 cars", "settled, much as it was.", "☆☆☆"))
+}
+
+test "with all six cones out, she's told to pick one up" {
+  var screen = Screen(8)
+  for road in copy screen.app.game.town.closures {
+    _ = screen.press("{keys_to(screen.app.game, road)} ")
+  }
+
+  expect screen.press("{keys_to(screen.app.game, 0)} ").contains("All six cones are out")
+  expect screen.press("").contains("Cones     · · · · · ·")
 }
