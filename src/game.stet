@@ -35,6 +35,8 @@ pub type Game {
   // The most that she has earned in this town. Only settled traffic counts.
   pub readonly stars: Stars = 0,
 }
+  // The traffic is this town's, so its total can be set against this town's targets.
+  claim @traffic.has_same_town_as(@town.opening)
   // "Settled" is never out of date.
   claim @is_settled == @traffic.snapshot().is_everyone_content()
   // A fresh count is exact.
@@ -103,6 +105,7 @@ pub fn Game.pass_time(edit self) {
 
 // Every change to the traffic comes through here, along with all that depends on it.
 fn Game.set_traffic(edit self, take traffic: Traffic) {
+  proved require traffic.has_same_town_as(@traffic)
   claim @traffic == traffic and @spot == old @spot and @news == old @news
 
   // What she can see is always freshly counted.
