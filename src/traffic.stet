@@ -181,13 +181,9 @@ pub fn Traffic.step(edit self) {
     spec count = @drivers.size
     prove place_in_line(@turn, before.turn, count) == done
     @reconsider(@turn)
+
+    // The drivers that he found are the ones that the claim judges his choice by.
     prove at_turn_of(@turn, before.turn, before.drivers, @drivers) == found
-    prove every i in 0..count {
-      if place_in_line(i, before.turn, count) < done {
-        at_turn_of(i, before.turn, before.drivers, @drivers)
-          == at_turn_of(i, before.turn, before.drivers, found)
-      }
-    }
 
     proof count_differs_at(
       range_list(0, count),
@@ -249,18 +245,12 @@ pub fn Traffic.close(edit self, road: Size) {
   closed = @closed + [road]
   var drivers = @drivers
   for index, Driver { journey, route } in @drivers {
-    invariant drivers.size == @drivers.size
     invariant every i in index..drivers.size { drivers[i] == @drivers[i] }
     invariant Snapshot { roads: @roads, closed, drivers }.has_diverted_first(index, road, @drivers)
 
     if not route.roads.has(road) { continue }
-    spec found = drivers
     trip = quickest_for(@roads, closed, drivers, index) else fail CutOff { journey }
     drivers[index].route = trip.route
-    prove at_turn_of(index, 0, @drivers, drivers) == found
-    prove every i in 0..index {
-      at_turn_of(i, 0, @drivers, drivers) == at_turn_of(i, 0, @drivers, found)
-    }
   }
 
   (@drivers, @closed, @turn) = (drivers, closed, 0)
