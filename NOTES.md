@@ -11,13 +11,15 @@
 3. Nobody is cut off: every driver has an unbroken route from home to work, on open roads.
 4. She has six cones, and never more than six roads are closed.
 5. In every town the shortcut has made every commute longer, and there's a closure that was tested and helps.
-6. The traffic always settles, and when the game says that it has, no driver has a quicker route.
+6. The traffic always settles, and the game says that it has exactly when no driver has a quicker route.
+7. A count that has no `?` is exact.
+8. Only settled traffic earns stars, and they're never taken away.
 
 ## Other rules
 - Roads run both ways, and cars in either direction count toward one time.
 - One cone closes one road. It can't go on a junction, and it doesn't stop her from walking through.
 - Time passes only when she steps, stands or waits. Asking, moving a cone and walking into a wall take none, and the moving arrows are only a picture.
-- Drivers reconsider in a fixed order, which starts over whenever a cone is moved. Nothing is random.
+- A driver who can gain takes the quickest route when his turn comes. Drivers reconsider in a fixed order, which starts over whenever a cone is moved. Nothing is random.
 - From a junction she counts, and can ask on, every road that meets there. A count gets a `?` once any driver in town has changed route.
-- She gets a star for each 30% of the tested closures' saving, so the target is 90% of it. Only settled traffic counts. Stars are never taken away, and tips cost nothing.
+- She gets a star for each 30% of the tested closures' saving, so the target is 90% of it. Tips cost nothing.
 - Any town can be visited at any time, and stays as she left it. Nothing is saved when the program ends.
