@@ -123,6 +123,12 @@ test "a driver says where he's going, and his route stays on the map while she f
   expect not screen_after("{to_shortcut}a{each("\x1b", "w", " ")}").contains("•")
 }
 
+test "she isn't told that there's nobody to ask, once cars have come back to her road" {
+  expect screen_after("{to_shortcut}  a").contains("nobody to ask")
+  text = screen_after("{to_shortcut}  a.")
+  expect text.contains("Jubilee Alley has 4 cars") and not text.contains("nobody to ask")
+}
+
 test "n and p go round the towns, and each stays as she left it" {
   expect screen_after("n").contains("town 2 of 8") and screen_after("p").contains("town 8 of 8")
   expect screen_after("{to_shortcut} n").contains("★ 3 of 24")
