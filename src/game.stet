@@ -53,12 +53,16 @@ pub type Game {
   }
   // Nothing else that she does takes any time, or moves a car or a cone.
   claim every pub method except [walk, pass_time, use_cone, start_over] { @traffic == old @traffic }
+  // What she was last told is dropped before it can turn false.
+  claim every pub method {
+    if (old self).is_news_true() { @is_news_true() }
+  }
 
 spec fn Game.deserved_stars(self) -> Int { score.deserved_stars(@town, @traffic.total_time()) }
 
 // She starts outside the first of the homes.
 pub fn Game.new(take town: Town) -> Game {
-  claim result.stars == 0 and result.traffic == town.opening
+  claim result.stars == 0 and result.traffic == town.opening and result.is_news_true()
 
   var game = Game { traffic: town.opening, spot: walk.spot_of(town.commutes[0].home), town }
   game.count_cars()
@@ -142,6 +146,12 @@ pub fn Game.ask(edit self) {
 }
 
 fn Game.one_driver_per_route(self) -> List<Size> {
+  claim every driver in @traffic.drivers {
+    if @can_see(driver) {
+      any index in result { @traffic.drivers.get(index) == driver }
+    }
+  }
+
   in_sight = @spot.roads_in_sight(@traffic.roads)
   var found = List<Size>()
   for index, driver in @traffic.drivers {
@@ -229,4 +239,23 @@ spec fn tells_what_happened(news: News, her_road: Size, before: Traffic, after: 
     :no_cones_left => after == before and before.closed.size == 6
     else => false
   }
+}
+
+// The news is true of the town as it is now, and not just as it was when she was told.
+spec fn Game.is_news_true(self) -> Bool {
+  match @news {
+    :closed(road, _) => @traffic.closed.has(road)
+    :reopened(road) => not @traffic.closed.has(road)
+    :nobody_to_ask => every driver in @traffic.drivers { not @can_see(driver) }
+    :needs_a_road => @road() is none
+    :no_cones_left => @traffic.closed.size == 6
+    :would_cut_off(journey) =>
+      @road() is some(road) and has_no_route(@traffic.roads, @traffic.closed + [road], journey)
+    // These are history, or else their words are worked out each time that they're shown.
+    :nothing | :arrived | :asked(_) | :tip => true
+  }
+}
+
+spec fn Game.can_see(self, driver: Driver) -> Bool {
+  any road in @spot.roads_in_sight(@traffic.roads) { driver.route.roads.has(road) }
 }
