@@ -88,10 +88,6 @@ pub fn Game.walk(edit self, direction: Direction) {
   }
 
   @spot = @spot.step(direction, @traffic.roads) else return
-  if @news is :nobody_to_ask | :needs_a_road | :no_cones_left | :would_cut_off(_) {
-    @news = :nothing
-  }
-
   @pass_time()
 }
 
@@ -101,6 +97,11 @@ pub fn Game.pass_time(edit self) {
 
   // So waiting always comes to an end.
   claim old @is_settled or @traffic.unrest() < (old @traffic).unrest()
+
+  // A refusal was about where she and the cars were, and either may move.
+  if @news is :nobody_to_ask | :needs_a_road | :no_cones_left | :would_cut_off(_) {
+    @news = :nothing
+  }
 
   var traffic = @traffic
   traffic.step()
