@@ -156,14 +156,34 @@ test "asking again goes through each route on her road once" {
   var heard = List<Driver>()
   loop {
     game.ask()
-    :asked(index) = game.news else panic("nobody answered")
-    driver = game.traffic.drivers[index]
+    driver = game.asked_driver()
     if heard.has(driver) { break }
     heard.push(driver)
   }
 
   expect heard.all(driver => passing.has(driver)) and passing.all(driver => heard.has(driver))
   expect game.traffic == game.town.opening
+}
+
+fn Game.asked_driver(self) -> Driver {
+  :asked(index) = @news else panic("nobody answered")
+  @traffic.drivers[index]
+}
+
+test "asking again finds another route, even if the last driver has just changed his" {
+  var game = Game(town.load(8))
+  game.use_cone_on(1)
+  game.wait()
+  game.use_cone()
+  for _ in 0..25 { game.pass_time() }
+  for _ in 0..3 { game.ask() }
+  first_route = game.asked_driver().route
+  game.pass_time()
+  shown = game.asked_driver()
+  expect shown.route != first_route and game.one_driver_per_route().size > 1
+
+  game.ask()
+  expect game.asked_driver() != shown
 }
 
 test "there's nobody to ask on a closed road" {
