@@ -140,6 +140,13 @@ fn Game.count_cars(edit self) {
 // Stops a driver on a road that she can see. Asking again finds one who goes another way, until
 // she has heard every route and starts over.
 pub fn Game.ask(edit self) {
+  claim @news is :nobody_to_ask or (@interviewee() is some(driver) and @can_see(driver))
+
+  // She only hears the same route twice running if there's no other to hear.
+  claim if @interviewee() == (old self).interviewee() {
+    every driver in @traffic.drivers { not @can_see(driver) or driver == @interviewee() }
+  }
+
   candidates = @one_driver_per_route()
   last = if @news is :asked(driver) { Int(driver) } else { -1 }
   next = candidates.first_where(driver => driver > last) else candidates.first()
@@ -147,6 +154,13 @@ pub fn Game.ask(edit self) {
 }
 
 fn Game.one_driver_per_route(self) -> List<Size> {
+  claim every i in 1..result.size { result[i - 1] < result[i] }
+  claim every index in result {
+    @traffic.drivers.get(index) is some(driver)
+      and @can_see(driver)
+      and @traffic.drivers.find(driver) == index
+  }
+
   claim every driver in @traffic.drivers {
     if @can_see(driver) {
       any index in result { @traffic.drivers.get(index) == driver }
@@ -259,4 +273,9 @@ spec fn Game.is_news_true(self) -> Bool {
 
 spec fn Game.can_see(self, driver: Driver) -> Bool {
   any road in @spot.roads_in_sight(@traffic.roads) { driver.route.roads.has(road) }
+}
+
+// The driver whose answer she's being shown.
+spec fn Game.interviewee(self) -> Driver? {
+  if @news is :asked(index) { @traffic.drivers.get(index) } else { none }
 }
