@@ -148,7 +148,9 @@ pub fn Game.ask(edit self) {
   }
 
   candidates = @one_driver_per_route()
-  last = if @news is :asked(driver) { Int(driver) } else { -1 }
+
+  // The driver she last asked may have joined another's route since, so she goes on from that one.
+  last = if @news is :asked(driver) { Int(@first_on_route_of(driver)) } else { -1 }
   next = candidates.first_where(driver => driver > last) else candidates.first()
   @news = if next is some(driver) { :asked(driver) } else { :nobody_to_ask }
 }
@@ -171,10 +173,14 @@ fn Game.one_driver_per_route(self) -> List<Size> {
   var found = List<Size>()
   for index, driver in @traffic.drivers {
     is_passing = in_sight.any(road => driver.route.roads.has(road))
-    if is_passing and @traffic.drivers.find(driver) == index { found.push(index) }
+    if is_passing and @first_on_route_of(index) == index { found.push(index) }
   }
 
   found
+}
+
+fn Game.first_on_route_of(self, driver: Size) -> Size {
+  @traffic.drivers.find(@traffic.drivers[driver]) else panic("he's on his own route")
 }
 
 pub fn Game.take_tip(edit self) {
