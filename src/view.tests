@@ -147,6 +147,11 @@ test "tips give the number of cones, and then each road, which stays marked" {
   expect screen_after("nntttw").count("×") == 2
 }
 
+test "the surveyor doesn't say that some cones only help together, where each helps by itself" {
+  var screen = Screen(each(5, 6))
+  expect not screen.press("t").contains("only help together")
+}
+
 test "the game opens on its story, where keys don't reach the town" {
   var screen = Screen { ..Screen(), app: App(1) }
   expect screen.press("lln").contains("The Woman with Cones")
