@@ -195,6 +195,26 @@ test "the whole game can be won from the keyboard, by following the tips" {
   expect screen.press("").contains("Every town is moving!")
 }
 
+test "in every town, the first tip is borne out by trying each of the surveyor's cones alone" {
+  set_time_limit(120s)
+  var screen = Screen(each(1..=blueprints.size))
+  tip = screen.press("t")
+  _ = screen.press("tttttt")
+  tipped = copy screen.app.game.tipped_roads()
+  expect tip.contains("with {tipped.size.with_noun("cone", "cones")}.")
+
+  on_arrival = screen.app.game.traffic.total_seconds()
+  var is_any_no_help = false
+  for road in tipped {
+    _ = screen.press("r")
+    expect screen.press("{keys_to(screen.app.game, road)} ").contains("You close")
+    while not screen.app.game.is_settled { screen.app.game.pass_time() }
+    if screen.app.game.traffic.total_seconds() >= on_arrival { is_any_no_help = true }
+  }
+
+  expect tip.contains("Some only help together") == is_any_no_help
+}
+
 test "whatever she does, she's on the map and the news fits its two lines" (seed: u32) {
   var rng = random.new(seed)
   var screen = Screen(rng.between(1, blueprints.size))
