@@ -22,4 +22,5 @@
 - A driver who can gain takes the quickest route when his turn comes. Drivers reconsider in a fixed order, which starts over whenever a cone is moved. Nothing is random.
 - From a junction she counts, and can ask on, every road that meets there. A count gets a `?` once any driver in town has changed route.
 - She gets a star for each 30% of the tested closures' saving, so the target is 90% of it. Tips cost nothing.
+- The surveyor says that some cones only help together exactly when one of them, alone in the town as she found it, doesn't lower the total.
 - Any town can be visited at any time, and stays as she left it. Nothing is saved when the program ends.

@@ -18,10 +18,12 @@ pub type Town {
   // What each driver's journey took before the shortcut opened.
   pub readonly seconds_before: List<Int>,
   // Roads to close in this order, with a wait after each. The first is the shortcut, which helps by
-  // itself. Some of the others only help together.
+  // itself.
   pub readonly closures: List<Size>,
   // The total travel time that those closures gave.
   pub readonly best_seconds: Int,
+  // At least one of them was tested by itself, and didn't help.
+  pub readonly some_only_help_together: Bool,
 }
   claim @opening.snapshot().is_everyone_content() and @opening.closed.is_empty()
   // The survey checks these two, so there's no way to make a town that skips it.
@@ -57,11 +59,24 @@ fn survey(blueprint: Blueprint) -> Town {
     if opening.journey_seconds(driver) <= before { fail Flaw.shortcut_spares_someone }
   }
 
-  if total_after(opening, closures[..1]) >= opening.total_seconds() { fail Flaw.closure_is_no_help }
+  if not helps_by_itself(opening, closures[0]) { fail Flaw.closure_is_no_help }
   best_seconds = total_after(opening, closures)
   if best_seconds >= opening.total_seconds() { fail Flaw.closure_is_no_help }
 
-  Town { name: blueprint.name, commutes, opening, seconds_before, closures, best_seconds }
+  some_only_help_together = closures[1..].any(road => not helps_by_itself(opening, road))
+  Town {
+    name: blueprint.name,
+    commutes,
+    opening,
+    seconds_before,
+    closures,
+    best_seconds,
+    some_only_help_together,
+  }
+}
+
+fn helps_by_itself(opening: Traffic, road: Size) -> Bool {
+  total_after(opening, [road]) < opening.total_seconds()
 }
 
 // The total travel time once these roads have been closed in turn, with a wait after each.

@@ -68,7 +68,7 @@ fn tip(game: Game) -> Text {
   count = game.town.closures.size
   tipped = game.tipped_roads()
   road = tipped.last() else {
-    together = if count > 2 { " Some only help together." } else { "" }
+    together = if game.town.some_only_help_together { " Some only help together." } else { "" }
     cones = count.with_noun("cone", "cones")
     return "The surveyor: “I met the target with {cones}.{together}”\nPress t again to hear where."
   }
