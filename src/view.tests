@@ -311,3 +311,14 @@ test "with all six cones out, she's told to pick one up" {
   expect screen.press("{keys_to(screen.app.game, 0)} ").contains("All six cones are out")
   expect screen.press("").contains("Cones     · · · · · ·")
 }
+
+test "a commute of over 100 minutes doesn't run into the time beside it" {
+  var screen = Screen(3)
+  for road in [0, 4, 10, 13, 14, 22] {
+    expect screen.press("{keys_to(screen.app.game, road)} ").contains("You close")
+  }
+
+  row = screen.press("").lines().first_where(line => line.contains("Elms→Mill"))
+    else panic("the commute is listed")
+  expect row.cut_text("Elms→Mill").1?.words().count() == 2
+}
