@@ -1,6 +1,7 @@
 // A Session runs the view with no terminal.
 
 import random
+import ./drawing { Drawing }
 import ./game { Game }
 import ./roads { Road }
 import ./town
@@ -321,4 +322,54 @@ test "a commute of over 100 minutes doesn't run into the time beside it" {
   row = screen.press("").lines().first_where(line => line.contains("Elms→Mill"))
     else panic("the commute is listed")
   expect row.cut_text("Elms→Mill").1?.words().count() == 2
+}
+
+// Returns the words that follow a label, to the end of its line.
+fn words_after(text: Str, label: Str) -> List<Text> {
+  rest = text.cut_text(label).1 else panic("{label} isn't shown")
+  rest.cut('\n').0.words().map(word => Text(word))
+}
+
+// Reads every figure off the panel, and compares it with the traffic.
+fn check_panel(text: Str, game: Game) {
+  for (label, seconds) in [
+    ("On arrival", game.town.opening.total_seconds()),
+    ("Now", game.traffic.total_seconds()),
+    ("Target", score.target_seconds(game.town, 3)),
+  ] {
+    expect words_after(text, label).join(" ") == names.hours(seconds)
+  }
+
+  for commute in game.town.commutes {
+    drivers = List.filled_by(60, i => i).filter(i => game.traffic.drivers[i].journey == commute)
+    once = drivers.sum(i => game.town.seconds_before[i]) / drivers.size
+    now = drivers.sum(i => game.traffic.journey_seconds(i)) / drivers.size
+    label = "{names.home(game.town, commute.home)}→{names.workplace(game.town, commute.work)}"
+    expect words_after(text, label) == [names.minutes(once), names.minutes(now)]
+  }
+}
+
+// For each town, the cones that gave the longest journey in a search of every set of up to six.
+const worst_cones: List<Text> = [
+  "ab bf gh jk",
+  "af cd gl hi hm in",
+  "cd gl ij in kp ot",
+  "cd ci jk no op qw",
+  "ek gh ij mn ms nt",
+  "ci hn no ou pq vw",
+  "jk op ou qr qw uv",
+  "jp kq no pv qr qw",
+]
+
+test "every figure on the panel reads right in every town, from her arrival to its worst jam" {
+  set_time_limit(120s)
+  number = each(1..=blueprints.size)
+  var screen = Screen(number)
+  check_panel(screen.press(""), screen.app.game)
+  drawing = Drawing(blueprints[number - 1].drawing)
+  for letters in worst_cones[number - 1].words() {
+    text = screen.press("{keys_to(screen.app.game, drawing.road_between(letters))} ")
+    expect text.contains("You close")
+    check_panel(text, screen.app.game)
+  }
 }
