@@ -10,7 +10,8 @@ const width = 21
 const height = 18
 
 pub fn draw(game: Game) -> Frame {
-  var frame = Frame.new((width, height))
+  // A commute of 100 minutes or more runs one cell into the margin.
+  var frame = Frame.new((width + 1, height))
   total = game.traffic.total_seconds()
   opening = game.town.opening.total_seconds()
   target = score.target_seconds(game.town, max_stars)
@@ -72,7 +73,7 @@ fn put_commute(edit frame: Frame, row: Int, game: Game, commute: Journey) {
   frame.append(names.workplace(game.town, commute.work), palette.workplace)
   frame.append(names.minutes(once / drivers).pad_start(6), palette.faint)
   frame.append(
-    names.minutes(now / drivers).pad_start(6),
+    " {names.minutes(now / drivers).pad_start(5)}",
     palette.change(now / drivers - once / drivers),
   )
 }
