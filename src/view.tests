@@ -3,8 +3,9 @@
 import random
 import ./drawing { Drawing }
 import ./game { Game }
-import ./roads { Road }
+import ./roads { Junction, Road }
 import ./town
+import ./traffic { Journey }
 import ./walk { Spot }
 
 // In the first town, this walks from the Elms onto the shortcut.
@@ -232,15 +233,21 @@ fn can_see(spot: Spot, road: Road) -> Bool {
   from.x <= spot.x <= to.x and from.y <= spot.y <= to.y
 }
 
-// Reads the count beside a road off the screen, going by where she's drawn.
-fn count_shown(lines: [List<Char>], her_spot: Spot, road: Road) -> Text {
+// Returns the column and the row that a junction is drawn at, going by where she's drawn.
+fn cell_of(lines: [List<Char>], her_spot: Spot, junction: Junction) -> (Int, Int) {
   her_row = lines.find_where(line => line.has('@')) else panic("she isn't drawn")
   her_column = lines[her_row].find('@') else panic("she's in that row")
-  start = walk.spot_of(road.from)
+  spot = walk.spot_of(junction)
+  (her_column + (spot.x - her_spot.x) * 2, her_row + spot.y - her_spot.y)
+}
+
+// Reads the count beside a road off the screen.
+fn count_shown(lines: [List<Char>], her_spot: Spot, road: Road) -> Text {
+  (column, row) = cell_of(lines, her_spot, road.from)
   (right, below) = if road.to == road.from + 1 { (4, 1) } else { (1, 2) }
   var count = ""
-  line = lines[her_row + start.y - her_spot.y + below]
-  for cell in line[min(her_column + (start.x - her_spot.x) * 2 + right, line.size)..] {
+  line = lines[row + below]
+  for cell in line[min(column + right, line.size)..] {
     if cell is not '0'..='9' | '?' { break }
     count.push_char(cell)
   }
@@ -371,5 +378,48 @@ test "every figure on the panel reads right in every town, from her arrival to i
     text = screen.press("{keys_to(screen.app.game, drawing.road_between(letters))} ")
     expect text.contains("You close")
     check_panel(text, screen.app.game)
+  }
+}
+
+// Reads every road and place off the map, and compares it with the town.
+fn check_map(text: Str, game: Game) {
+  lines = text.lines().map(line => line.char_list())
+  for index, road in game.traffic.roads {
+    (column, row) = cell_of(lines, game.spot, road.from)
+    (cells, line) = if road.to == road.from + 1 {
+      (copy lines[row][column + 1..column + 10], road.kind.across)
+    } else {
+      (List.filled_by(4, i => lines[row + 1 + i][column]), road.kind.down)
+    }
+
+    is_on_route =
+      game.news is :asked(driver) and game.traffic.drivers[driver].route.roads.has(index)
+    expect cells.all(cell => cell == line or "▸◂▾▴▲•×@".char_list().has(cell))
+    expect cells.has('▲') == game.traffic.closed.has(index)
+
+    // She hides whatever is in her own cell.
+    if cells.has('@') { continue }
+    expect cells.has('•') == is_on_route and cells.has('×') == game.tipped_roads().has(index)
+  }
+
+  for Journey { home, work } in game.town.commutes {
+    for (junction, mark, name) in [
+      (home, '⌂', names.home(game.town, home)),
+      (work, '■', names.workplace(game.town, work)),
+    ] {
+      (column, row) = cell_of(lines, game.spot, junction)
+      expect lines[row][column] == if walk.spot_of(junction) == game.spot { '@' } else { mark }
+      expect lines[row - 1][column + 1..column + 5] == name.char_list()
+    }
+  }
+}
+
+test "in every town, the map shows the right roads, places, cones, tips and driver's route" {
+  set_time_limit(120s)
+  var screen = Screen(each(1..=blueprints.size))
+  for key in "taaatatat".chars { check_map(screen.press("{key}"), screen.app.game) }
+  shortcut = screen.app.game.town.closures[0]
+  for key in "{keys_to(screen.app.game, shortcut)}aa  ".chars {
+    check_map(screen.press("{key}"), screen.app.game)
   }
 }
