@@ -5,7 +5,7 @@ import ./drawing { Drawing }
 import ./game { Game }
 import ./roads { Junction, Road }
 import ./town
-import ./traffic { Journey }
+import ./traffic { Driver, Journey }
 import ./walk { Spot }
 
 // In the first town, this walks from the Elms onto the shortcut.
@@ -163,6 +163,11 @@ test "the game opens on its story, where keys don't reach the town" {
   expect screen.session.has_quit()
 }
 
+fn letter_for(direction: Direction) -> Char {
+  :char(letter) = keys_for(direction)[1] else panic("each direction has a letter")
+  letter
+}
+
 // Returns the keys for the shortest walk from where she is onto this road.
 fn keys_to(game: Game, road: Size) -> Text {
   var found = Map.of_pairs([(game.spot, Text())]), queue: List<Spot> = [game.spot]
@@ -171,10 +176,9 @@ fn keys_to(game: Game, road: Size) -> Text {
     keys = found.get(spot) else panic("a queued spot has been found")
     if spot.road(game.traffic.roads) == road { return keys }
     for direction in Direction.all {
-      :char(letter) = keys_for(direction)[1] else panic("each direction has a letter")
       next = spot.step(direction, game.traffic.roads) else continue
       if found.has(next) { continue }
-      found[next] = "{keys}{letter}"
+      found[next] = "{keys}{letter_for(direction)}"
       queue.push(next)
     }
   }
@@ -422,4 +426,67 @@ test "in every town, the map shows the right roads, places, cones, tips and driv
   for key in "{keys_to(screen.app.game, shortcut)}aa  ".chars {
     check_map(screen.press("{key}"), screen.app.game)
   }
+}
+
+test "at a junction she hears every route that passes, each with its driver's own trip and times" {
+  set_time_limit(120s)
+  var screen = Screen(each(1..=blueprints.size))
+  shortcut = screen.app.game.town.closures[0]
+  _ = screen.press(keys_to(screen.app.game, shortcut))
+
+  // She's one step onto the shortcut, and goes back to its junction.
+  var step_back = ""
+  for direction in Direction.all {
+    spot = screen.app.game.spot.step(direction, screen.app.game.traffic.roads) else continue
+    if spot.road(screen.app.game.traffic.roads) is none { step_back = "{letter_for(direction)}" }
+  }
+
+  expect screen.press(step_back).contains("At a junction")
+  game = screen.app.game
+  passing = game.traffic.drivers.filter(
+    driver => driver.route.junctions.any(junction => walk.spot_of(junction) == game.spot)
+  )
+
+  var heard = List<Driver>()
+  loop {
+    text = screen.press("a")
+    :asked(index) = screen.app.game.news else panic("nobody answered")
+    driver = game.traffic.drivers[index]
+    if heard.has(driver) { break }
+    heard.push(driver)
+
+    home = names.home(game.town, driver.journey.home)
+    work = names.workplace(game.town, driver.journey.work)
+    now = names.minutes(game.traffic.journey_seconds(index))
+    once = names.minutes(game.town.seconds_before[index])
+    expect text.contains("{names.driver(index)}: “I'm going from the {home} to the {work}, ")
+    expect text.contains("by the new shortcut.") == driver.route.roads.has(shortcut)
+    expect text.contains("It takes {now}. Before the shortcut it was {once}.”")
+  }
+
+  expect heard.all(driver => passing.has(driver)) and passing.all(driver => heard.has(driver))
+}
+
+test "a refusal names the commute that would be cut off, where there are several" {
+  // In the third town, two roads lead to the Dock.
+  var screen = Screen(3)
+  drawing = Drawing(blueprints[2].drawing)
+  _ = screen.press("{keys_to(screen.app.game, drawing.road_between("mr"))} ")
+  expect screen.press("{keys_to(screen.app.game, drawing.road_between("rs"))} ")
+    .contains("no way from the Oaks to the Dock.")
+}
+
+test "a saving that's short of the target isn't called on target" {
+  var screen = Screen(3)
+  _ = screen.press("{keys_to(screen.app.game, screen.app.game.town.closures[0])} w")
+  text = screen.watch()
+  expect text.contains("4h 47m better.") and text.contains("★☆☆") and not text.contains("On target")
+}
+
+test "cones moved in shifting traffic are judged against the total when it was last settled" {
+  var screen = Screen(2)
+  _ = screen.press("{keys_to(screen.app.game, screen.app.game.town.closures[0])} ")
+  expect screen.press("  ").contains("Shifting")
+  _ = screen.press("w")
+  expect screen.watch().contains("5h 14m better.")
 }
