@@ -7,8 +7,8 @@ pub data Blueprint {
   drawing: Text,
   // The letters of a home and of the workplace that its drivers go to.
   commutes: List<Text>,
-  // The best set of closures that's known, each as the letters at a road's ends. The first is the
-  // new shortcut.
+  // The surveyor's closures, which set the target, each as the letters at a road's ends. The first
+  // is the new shortcut.
   closures: List<Text>,
 }
 
