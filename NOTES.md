@@ -1,16 +1,10 @@
 # Notes
 
 ## Open questions about the spec
-- **May she cut someone off, and lose?** The spec says that she tries not to. Here the cone is refused, and she's told whose journey it would have cut.
-- **What about a driver whose road is coned off?** He may only change to a quicker route, but his own is gone. A closed road counts as taking forever, so he's diverted at once, to the quickest route that's open. The road's drivers go one at a time, and each counts the cars that were diverted before him.
-- **Must every town be new?** The spec doesn't say where towns come from. Here there are eight, drawn in advance, and their closures are tested each time one is loaded.
-- **Should the surveyor use as few cones as he can?** Here his lists grow from one cone to six, though town 5 can be won with two and town 8 with three. Shorter lists would make those towns' tips easier to follow, but then no town would call for six cones.
-- **Should `q` and `r` ask first?** Here one press quits, and loses every star, or clears the town's cones and tips. The alternative is to ask, or to save the stars.
-- **Should keys work while the window is too small?** Here they do, though only the advice to enlarge it is shown, so she can move cones unseen. The alternative is to take only `q`.
-- **Should the totals show seconds?** Here they're shown in whole minutes, and stars go by the exact seconds. So "Now" could read the same as "Target" and still be short of it, though no settled traffic is known that does.
+- **Should the game start where it can't save?** The ticket only covers writing that fails later. Here it plays on if the save's folder is missing or read-only, and says so when a save fails. If another game writes the file before this one can, this one never saves over it.
 
 ## Rules that must always hold
-1. A driver only leaves an open route for one that's strictly quicker, with his own car counted on it.
+1. A driver only leaves an open route for one that's strictly quicker, with his own car counted on it. Restarting and going back to a trial turn back the clock, so no driver is choosing then.
 2. A road's time comes from the exact number of cars that use it.
 3. Nobody is cut off: every driver has an unbroken route from home to work, on open roads.
 4. She has six cones, and never more than six roads are closed.
@@ -19,14 +13,26 @@
 7. A count that has no `?` is exact.
 8. Only settled traffic earns stars, and they're never taken away.
 9. What she's told under the map is true for as long as it's shown.
+10. A town's logbook has one trial for each set of roads that has been closed in settled traffic, with the first traffic that gave its lowest total.
+11. Going back to a trial gives settled traffic with exactly the closures and total that the logbook shows.
+12. Quitting and resuming changes nothing in any town, and a resumed game obeys all these rules.
+13. Killing the game at any moment leaves the previous save or the new one, whole.
+14. A save that can't be read, is damaged, breaks a rule or is in use by another game is refused, and left untouched.
 
 ## Other rules
 - Roads run both ways, and cars in either direction count toward one time.
 - One cone closes one road. It can't go on a junction, and it doesn't stop her from walking through.
+- A cone that would cut someone off is refused. Otherwise its road's drivers are diverted at once, one at a time.
 - Time passes only when she steps, stands or waits. Asking, moving a cone and walking into a wall take none, and the moving arrows are only a picture.
 - A driver who can gain takes the quickest route when his turn comes. Drivers reconsider in a fixed order, which starts over whenever a cone is moved. Nothing is random.
 - From a junction she counts, and can ask on, every road that meets there. A count gets a `?` once any driver in town has changed route.
 - A refusal, or "nobody to ask", goes from the screen as soon as time passes.
-- She gets a star for each 30% of the tested closures' saving, so the target is 90% of it. Tips cost nothing.
+- She gets a star for each 30% of the tested closures' saving, so the target is 90% of it. Stars go by exact seconds, though the panel's totals are in whole minutes. Tips cost nothing.
 - The surveyor says that some cones only help together exactly when one of them, alone in the town as she found it, doesn't lower the total.
-- Any town can be visited at any time, and stays as she left it. Nothing is saved when the program ends.
+- Any town can be visited at any time, and stays as she left it.
+- `q` and `r` don't ask first, and keys work even while the window is too small to show the game.
+- Opening the logbook ends a wait, as any key does. Its map shows the chosen trial's cones and jams in place of her own, with no counts or tips. The terminal's Ctrl-Z and Ctrl-L still work there.
+- After going back, as after restarting, there's no verdict on the traffic until she moves a cone.
+- The warning that a save failed stays on every page until one succeeds.
+- If the last save fails after Ctrl-C or a signal, the game still ends as it would have, with 130 or by that signal.
+- With neither `--save` nor HOME, the game says so and exits with 1.
