@@ -1,4 +1,5 @@
 // Her work in one town: where she is, and what she can do. This knows nothing about the screen.
+import ./logbook { Logbook }
 import ./score { Stars }
 import ./town { Town }
 import ./traffic { CutOff, Driver, Journey, NoConesLeft, Traffic, has_no_route }
@@ -34,6 +35,7 @@ pub type Game {
   pub readonly baseline_seconds: Int? = none,
   // The most that she has earned in this town. Only settled traffic counts.
   pub readonly stars: Stars = 0,
+  pub readonly logbook: Logbook = Logbook(),
 }
   // The traffic is this town's, so its total can be set against this town's targets.
   claim @traffic.has_same_town_as(@town.opening)
@@ -69,11 +71,11 @@ pub fn Game.new(take town: Town) -> Game {
   game
 }
 
-// Puts the town back as she found it. She keeps her stars.
+// Puts the town back as she found it. She keeps her stars and her logbook.
 pub fn Game.start_over(edit self) {
   claim @traffic == @town.opening
 
-  self = Game { ..Game(@town), stars: @stars }
+  self = Game { ..Game(@town), stars: @stars, logbook: @logbook }
 }
 
 // The road that she's standing on, or none at a junction.
@@ -126,6 +128,7 @@ fn Game.set_traffic(edit self, take traffic: Traffic) {
   @is_settled = @traffic.is_settled()
   if @is_settled {
     @stars = max(@stars, score.stars(@town, @traffic.total_seconds()))
+    if not @traffic.closed.is_empty() { @logbook.record(@traffic) }
   }
 
   @count_cars()

@@ -1,4 +1,5 @@
 import random
+import ./names
 
 // Little Wending. She starts at a, and the shortcut joins f and j.
 //
@@ -191,4 +192,102 @@ test "there's nobody to ask on a closed road" {
   game.use_cone_on(game.town.closures[0])
   game.ask()
   expect game.news is :nobody_to_ask
+}
+
+// Uses a cone on each of these roads, with a wait after each.
+fn Game.try_cones(edit self, road_names: [Str]) {
+  all_names = List.filled_by(@traffic.roads.size, road => names.road(@town, road))
+  for name in road_names {
+    @use_cone_on(all_names.find_where(other => other == name) else panic("there's no {name}"))
+    @wait()
+  }
+}
+
+fn total_of(hours: Int, minutes: Int, seconds: Int) -> Int { hours * 3600 + minutes * 60 + seconds }
+
+// Each trial's total and number of cones, in the order that she reads them.
+fn Game.listing(self) -> List<(Int, Int)> {
+  @logbook.ranked().map(trial => (trial.seconds, Int(trial.traffic.closed.size)))
+}
+
+test "a trial is entered once the traffic has settled, and only with a cone out" {
+  var game = Game(town.load(4))
+  game.use_cone_on(game.town.closures[0])
+  expect game.listing().is_empty()
+  game.wait()
+  expect game.listing() == [(total_of(27, 22, 56), 1)]
+  game.try_cones(["Drovers Alley"])
+  expect game.traffic.closed.is_empty() and game.listing().size == 1
+}
+
+test "a lower total replaces a trial, a higher one doesn't, and restarting keeps them" {
+  var game = Game(town.load(4))
+  game.try_cones(["Eel Lane"])
+  expect game.listing() == [(total_of(29, 47, 9), 1)]
+  game.try_cones(["Drovers Alley", "Drovers Alley"])
+  expect game.listing() == [(total_of(24, 58, 1), 2), (total_of(29, 20, 49), 1)]
+
+  before = game.logbook
+  game.start_over()
+  game.try_cones(["Eel Lane"])
+  expect game.traffic.total_seconds() == total_of(29, 47, 9) and game.logbook == before
+}
+
+test "equal totals go by fewest cones, and the same roads in another order change nothing" {
+  var game = Game(town.load(2))
+  game.try_cones(["Malt Avenue", "Ferry Alley"])
+  game.start_over()
+  game.try_cones(["Ferry Alley"])
+  best = total_of(28, 40, 14)
+  expect game.listing() == [(best, 1), (best, 2), (total_of(33, 55, 5), 1)]
+
+  before = game.logbook
+  game.try_cones(["Malt Avenue"])
+  expect game.logbook == before
+}
+
+test "trials that tie on total and cones go by which was entered first" {
+  (first, second) = each(("Cooper Alley", "Bell Street"), ("Bell Street", "Cooper Alley"))
+  var game = Game(town.load(3))
+  game.try_cones([first])
+  game.start_over()
+  game.try_cones([second])
+  expect game.listing() == List.filled(2, (total_of(52, 26, 33), 1))
+  expect names.road(game.town, game.logbook.ranked()[0].traffic.closed[0]) == first
+}
+
+// Works out what the logbook should list, from all the traffic that there has ever been.
+fn plain_logbook(history: [Traffic]) -> List<Traffic> {
+  trials = history.filter(traffic => not traffic.closed.is_empty() and traffic.is_settled())
+  var sets = List<List<Size>>(), entries = List<(Int, Traffic)>()
+  for trial in trials { _ = sets.push_unique(trial.closed.sorted()) }
+  for entered, set in sets {
+    tries = trials.filter(trial => trial.closed.sorted() == set)
+    lowest = tries.map(trial => trial.total_seconds()).min()
+    entries.push((entered, tries.filter(trial => trial.total_seconds() == lowest)[0]))
+  }
+
+  entries.sort_by(((entered, trial)) => (trial.total_seconds(), trial.closed.size, entered))
+  entries.map(entry => entry.1)
+}
+
+test "the logbook matches one that's worked out from the town's whole history" (seed: u32) {
+  set_time_limit(120s)
+  var rng = random.new(seed)
+  var game = Game(town.load(rng.between(1, 4))), history = List<Traffic>()
+
+  // She keeps to a few roads, so that the same sets come round again.
+  roads = game.town.closures + List.filled_by(2, _ => Size(rng.below(game.traffic.roads.size)))
+  for _ in 0..20 {
+    match rng.below(8) {
+      0 => game.start_over()
+      1 => game.pass_time()
+      2..=3 => game.wait()
+      else => game.use_cone_on(roads[rng.below(roads.size)])
+    }
+
+    history.push(game.traffic)
+  }
+
+  expect game.logbook.ranked().map(trial => trial.traffic) == plain_logbook(history)
 }

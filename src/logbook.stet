@@ -1,0 +1,49 @@
+// The arrangements of cones that she has tried in one town, and the best that each has given.
+import ./traffic { Traffic }
+
+// Traffic that settled with at least one cone out.
+pub type Trial { pub readonly traffic: Traffic, pub readonly seconds: Int }
+  claim @traffic.snapshot().is_everyone_content() and not @traffic.closed.is_empty()
+  claim @seconds == @traffic.total_time()
+
+pub type Logbook {
+  // In the order that their sets of roads were first entered. They're frozen because the whole game
+  // is copied at every key and tick.
+  pub readonly trials: List<Frozen<Trial>> = [],
+}
+  // Each set of closed roads has one trial.
+  claim every i, trial in @trials {
+    every j in 0..i {
+      not is_same_set(@trials[j].traffic.closed, trial.traffic.closed)
+    }
+  }
+
+pub fn Logbook.new() -> Logbook { Logbook {} }
+
+// Enters this traffic, unless the same roads have already given a total that's as low.
+pub fn Logbook.record(edit self, traffic: Traffic) {
+  proved require traffic.snapshot().is_everyone_content(), not traffic.closed.is_empty()
+
+  seconds = traffic.total_seconds()
+  if @find(traffic.closed) is some(index) {
+    if seconds < @trials[index].seconds { @trials[index] = Frozen.of(Trial { traffic, seconds }) }
+  } else {
+    @trials.push(Frozen.of(Trial { traffic, seconds }))
+  }
+}
+
+fn Logbook.find(self, closed: [Size]) -> Size? {
+  @trials.find_where(trial => {
+    tried = trial.traffic.closed
+    tried.all(road => closed.has(road)) and closed.all(road => tried.has(road))
+  })
+}
+
+// The trials as she reads them: by lowest total, then fewest cones, then which was first entered.
+pub fn Logbook.ranked(self) -> List<Frozen<Trial>> {
+  @trials.sorted_by(trial => (trial.seconds, trial.traffic.closed.size))
+}
+
+spec fn is_same_set(some_roads: [Size], others: [Size]) -> Bool {
+  (every road in some_roads { others.has(road) }) and every road in others { some_roads.has(road) }
+}
