@@ -17,6 +17,7 @@ pub type News =
   | needs_a_road
   | no_cones_left
   | would_cut_off(Journey)
+  | went_back
 
 // A line of her notebook. It's fresh until any driver in town changes route.
 pub data Count { cars: Int, is_fresh: Bool = true }
@@ -54,7 +55,9 @@ pub type Game {
     @stars == old @stars or (@stars > old @stars and @is_settled and @stars == @deserved_stars())
   }
   // Nothing else that she does takes any time, or moves a car or a cone.
-  claim every pub method except [walk, pass_time, use_cone, start_over] { @traffic == old @traffic }
+  claim every pub method except [walk, pass_time, use_cone, start_over, go_back] {
+    @traffic == old @traffic
+  }
   // What she was last told is dropped before it can turn false.
   claim every pub method {
     if (old self).is_news_true() { @is_news_true() }
@@ -76,6 +79,16 @@ pub fn Game.start_over(edit self) {
   claim @traffic == @town.opening
 
   self = Game { ..Game(@town), stars: @stars, logbook: @logbook }
+}
+
+// Puts the cones and the drivers back as they were in the trial that has this place in the logbook.
+pub fn Game.go_back(edit self, rank: Size) {
+  require rank < @logbook.trials.size
+
+  trials = @logbook.ranked()
+  @set_traffic(trials[rank].traffic)
+  @baseline_seconds = none
+  @news = :went_back
 }
 
 // The road that she's standing on, or none at a junction.
@@ -275,6 +288,7 @@ spec fn Game.is_news_true(self) -> Bool {
     :no_cones_left => @traffic.closed.size == 6
     :would_cut_off(journey) =>
       @road() is some(road) and has_no_route(@traffic.roads, @traffic.closed + [road], journey)
+    :went_back => @logbook.trials.any(trial => trial.traffic.snapshot() == @traffic.snapshot())
     // These are history, or else their words are worked out each time that they're shown.
     :nothing | :arrived | :asked(_) | :tip => true
   }

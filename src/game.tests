@@ -291,3 +291,31 @@ test "the logbook matches one that's worked out from the town's whole history" (
 
   expect game.logbook.ranked().map(trial => trial.traffic) == plain_logbook(history)
 }
+
+test "going back puts the traffic as it was, and she keeps her place, tips, stars and logbook" {
+  var game = Game(town.load(4))
+  game.try_cones(["Drovers Alley"])
+  tried = game.traffic
+  game.try_cones(["Eel Lane"])
+  game.take_tip()
+  game.use_cone()
+  before = game
+  expect not game.is_settled
+
+  game.go_back(1)
+  expect game.traffic == tried and game.is_settled and game.news is :went_back
+  expect game.spot == before.spot and game.tips_taken == 1 and game.stars == 3
+  expect game.logbook == before.logbook and game.baseline_seconds is none
+}
+
+test "going back makes her counts stale only if some driver's route is different" {
+  var game = Game(town.load(2))
+  game.try_cones(["Malt Avenue", "Ferry Alley", "Malt Avenue"])
+  out_of_sight = game.town.closures[0]
+
+  // The first two trials differ only by a cone on an empty road.
+  game.go_back(1)
+  expect game.traffic.closed.size == 2 and game.notebook[out_of_sight].is_fresh
+  game.go_back(2)
+  expect game.notebook[out_of_sight] == Count { cars: 0, is_fresh: false }
+}

@@ -45,6 +45,12 @@ pub fn minutes(seconds: Int) -> Text { "{seconds / 60}:{(seconds % 60).zero_pad(
 // A total for the whole town, in whole minutes, as in 7h 05m.
 pub fn hours(seconds: Int) -> Text { "{seconds / 3600}h {(seconds / 60 % 60).zero_pad(2)}m" }
 
+// A total to the second, as in 7:05:09.
+pub fn exact_hours(seconds: Int) -> Text {
+  "{seconds / 3600}:{(seconds / 60 % 60).zero_pad(2)}:{(seconds % 60).zero_pad(2)}"
+}
+
+expect exact_hours(425 * 60 + 9) == "7:05:09" and exact_hours(213) == "0:03:33"
 expect minutes(425) == "7:05" and hours(425 * 60 + 59) == "7h 05m"
 
 test "every place and road in every town has a name of its own" {

@@ -36,6 +36,10 @@ pub fn news(game: Game) -> Text {
     :needs_a_road => "This is a junction. Step onto a road first."
     :no_cones_left => "All six cones are out. Go back and pick one up."
     :would_cut_off(journey) => "You can't close this one. There'd be no way {trip(town, journey)}."
+    :went_back => {
+      total = names.exact_hours(game.traffic.total_seconds())
+      "You have gone back to your trial of {total}.\nThe cones and the drivers are as they were then."
+    }
   }
 }
 
