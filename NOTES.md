@@ -1,6 +1,7 @@
 # Notes
 
 ## Open questions about the spec
+- **Is "one driver slower" in the logbook ticket's case 2 a slip?** Played as written, Eel Lane's trial of 29:20:49 has two drivers strictly slower than on arrival: Cleo Clegg by 3 seconds, and Edna Finch by 14. The game follows the rule, and shows two. The same total has one driver slower if she cones Drovers Alley first, or picks it up without waiting.
 - **Should the game start where it can't save?** The ticket only covers writing that fails later. Here it plays on if the save's folder is missing or read-only, and says so when a save fails. If another game writes the file before this one can, this one never saves over it.
 
 ## Rules that must always hold

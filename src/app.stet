@@ -11,6 +11,8 @@ pub type App {
   // Time is passing by itself, until the traffic settles or she does something else.
   pub is_waiting: Bool = false,
   pub is_reading_help: Bool = true,
+  // Her place in the logbook's list, while it's open.
+  pub chosen_trial: Size? = none,
 }
   // No town is in two places, so none has its stars counted twice.
   claim not @left.has(@number)
@@ -53,4 +55,16 @@ pub fn App.start_waiting(edit self) {
 pub fn App.keep_waiting(edit self) {
   @game.pass_time()
   @is_waiting = not @game.is_settled
+}
+
+// Moves this far down the open logbook, unless that's past an end.
+pub fn App.choose_trial(edit self, distance: Int) {
+  chosen = @chosen_trial else return
+  if 0 <= chosen + distance < @game.logbook.trials.size { @chosen_trial = chosen + distance }
+}
+
+// Closes the logbook, and goes back to the chosen trial if there is one.
+pub fn App.go_back(edit self) {
+  chosen = @chosen_trial.take() else return
+  if not @game.logbook.trials.is_empty() { @game.go_back(chosen) }
 }

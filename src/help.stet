@@ -18,6 +18,7 @@ const keys: List<(Text, Text)> = [
   ("space", "set a cone down on your road, or pick it up"),
   (". and w", "stand for one step, or wait until the traffic settles"),
   ("t", "ring the county surveyor for a tip"),
+  ("b", "read your logbook of trials, and go back to one"),
   ("r, n and p", "restart this town, or go to the next or previous one"),
   ("? and q", "show this page, or quit"),
 ]
@@ -31,7 +32,7 @@ pub fn draw(size: (Int, Int)) -> Frame {
     frame.put(18, 11 + row, meaning, palette.plain)
   }
 
-  frame.put(4, 19, "@", palette.worker)
+  frame.put(4, 20, "@", palette.worker)
   frame.append(" you   ", palette.plain)
   frame.append("⌂", palette.home)
   frame.append(" homes   ", palette.plain)
@@ -39,10 +40,10 @@ pub fn draw(size: (Int, Int)) -> Frame {
   frame.append(" work   ▸ cars   42 your count   42? an old count", palette.plain)
   frame.put(
     4,
-    20,
+    21,
     "A road takes its own time, plus a little for each car. Red ones are jammed.",
     palette.plain,
   )
-  frame.put(4, 22, "Press Enter to go out on the streets.", palette.faint)
+  frame.put(4, 23, "Press Enter to go out on the streets.", palette.faint)
   frame
 }

@@ -6,6 +6,15 @@ pub type Trial { pub readonly traffic: Traffic, pub readonly seconds: Int }
   claim @traffic.snapshot().is_everyone_content() and not @traffic.closed.is_empty()
   claim @seconds == @traffic.total_time()
 
+pub fn Trial.drivers_slower_than(self, opening: Traffic) -> Int {
+  var slower = 0
+  for driver in 0..@traffic.drivers.size {
+    if @traffic.journey_seconds(driver) > opening.journey_seconds(driver) { slower += 1 }
+  }
+
+  slower
+}
+
 pub type Logbook {
   // In the order that their sets of roads were first entered. They're frozen because the whole game
   // is copied at every key and tick.

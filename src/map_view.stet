@@ -33,13 +33,22 @@ fn Sheet.put(edit self, spot: Spot, text: Str, style: Style, right: Int = 0, bel
 pub fn draw(game: Game, elapsed: Duration) -> Frame {
   var sheet = blank_sheet(game.traffic.roads)
   for index in 0..game.traffic.roads.size {
-    sheet.draw_road(game, index)
+    sheet.draw_road(game.traffic, index)
     sheet.draw_cars(game.traffic, index, elapsed)
   }
 
   for index, count in game.notebook { sheet.draw_count(game.traffic.roads[index], count) }
   if game.news is :asked(driver) { sheet.draw_route(game.traffic, driver) }
   for index in game.tipped_roads() { sheet.draw_tip(game.traffic.roads[index]) }
+  sheet.draw_places(game)
+  sheet.put(game.spot, "@", palette.worker)
+  sheet.frame
+}
+
+// A still picture of the town with this traffic's cones and jams, for the logbook.
+pub fn draw_still(game: Game, traffic: Traffic) -> Frame {
+  var sheet = blank_sheet(traffic.roads)
+  for index in 0..traffic.roads.size { sheet.draw_road(traffic, index) }
   sheet.draw_places(game)
   sheet.put(game.spot, "@", palette.worker)
   sheet.frame
@@ -77,16 +86,14 @@ fn Sheet.put_on(edit self, road: Road, cell: Int, text: Str, style: Style) {
   @put(spot_of(road.from), text, style, right, below)
 }
 
-fn Sheet.draw_road(edit self, game: Game, index: Size) {
-  road = game.traffic.roads[index]
-  for cell in 0..length(road) {
-    @put_on(road, cell, line(road), road_style(game.traffic, index))
-  }
+fn Sheet.draw_road(edit self, traffic: Traffic, index: Size) {
+  road = traffic.roads[index]
+  for cell in 0..length(road) { @put_on(road, cell, line(road), road_style(traffic, index)) }
 
   for end in [road.from, road.to] { @put(spot_of(end), "o", palette.faint) }
 
   // The cone is drawn at both ends, so that she can't hide it by standing on it.
-  if game.traffic.closed.has(index) {
+  if traffic.closed.has(index) {
     for cell in [0, length(road) - 1] { @put_on(road, cell, "▲", palette.cone) }
   }
 }

@@ -3,6 +3,7 @@ import extra/tui { Style }
 
 pub const plain = Style {}
 pub const strong = Style { bold: true }
+pub const chosen = Style { bold: true, reverse: true }
 pub const faint = Style { color: :numbered(244) }
 
 pub const worker = Style { color: :numbered(16), background: :numbered(226), bold: true }

@@ -3,7 +3,9 @@ import extra/term_ui as ui
 import extra/tui { Frame, Run }
 import ./app { App }
 import ./atlas { blueprints }
+import ./game { Game }
 import ./help
+import ./logbook_view
 import ./map_view
 import ./names
 import ./palette
@@ -16,7 +18,11 @@ import ./words
 const columns = 80
 const rows = 24
 const tick = 100ms
-const key_reminder = "arrows walk  a ask  space cone  w wait  t tip  n next town  ? help  q quit"
+
+const key_reminder =
+  "←↓↑→ walk  a ask  space cone  w wait  t tip  b logbook  n next  ? help  q quit"
+
+const logbook_reminder = "↓↑ choose  Enter go back to this trial  Esc or b close  q quit"
 
 table keys_for(direction: Direction) -> [tui.Key; 2] {
   :north => [:up, :char('k')]
@@ -31,7 +37,13 @@ pub fn show(edit app: App) {
   claim app.stars_earned() >= (old app).stars_earned()
 
   if ui.is_pressed(:char('q')) { ui.quit() }
-  if app.is_reading_help { handle_help_keys(edit app) } else { handle_keys(edit app) }
+  if app.is_reading_help {
+    handle_help_keys(edit app)
+  } else if app.chosen_trial is not none {
+    handle_logbook_keys(edit app)
+  } else {
+    handle_keys(edit app)
+  }
 
   // Each tick also has the cars drawn again.
   if ui.every("tick", tick) and app.is_waiting { app.keep_waiting() }
@@ -47,6 +59,18 @@ fn handle_help_keys(edit app: App) {
   for key in closing_keys {
     if ui.is_pressed(key) { app.is_reading_help = false }
   }
+}
+
+fn handle_logbook_keys(edit app: App) {
+  for direction in [Direction.north, Direction.south] {
+    for key in keys_for(direction) {
+      if ui.is_pressed(key) { app.choose_trial(direction.y) }
+    }
+  }
+
+  if ui.is_pressed(:enter) { app.go_back() }
+  if ui.is_pressed(:escape) { app.chosen_trial = none }
+  if ui.is_pressed(:char('b')) { app.chosen_trial = none }
 }
 
 fn handle_keys(edit app: App) {
@@ -66,6 +90,7 @@ fn handle_keys(edit app: App) {
   if ui.is_pressed(:char('w')) { app.start_waiting() }
   if ui.is_pressed(:char('a')) { app.game.ask() }
   if ui.is_pressed(:char('t')) { app.game.take_tip() }
+  if ui.is_pressed(:char('b')) { app.chosen_trial = 0 }
   if ui.is_pressed(:char('?')) { app.is_reading_help = true }
   if ui.is_pressed(:escape) { app.game.move_on() }
   if ui.is_pressed(:char('r')) { app.game.start_over() }
@@ -90,13 +115,38 @@ fn put_wrapped(edit frame: Frame, column: Int, row: Int, width: Size, text: Str)
 fn draw(app: App, elapsed: Duration) -> Frame {
   var frame = Frame.new((columns, rows))
   put_heading(edit frame, app)
-  frame.put_frame(0, 1, map_view.draw(app.game, elapsed))
-  frame.put_frame(map_view.size.0, 1, panel.draw(app.game))
   put_legend(edit frame, 19)
-  frame.put(1, 20, words.whereabouts(app.game), palette.strong)
-  put_wrapped(edit frame, 1, 21, columns - 2, words.news(app.game))
-  frame.put(1, 23, key_reminder, palette.faint)
+  if app.chosen_trial is some(chosen) {
+    put_logbook(edit frame, app.game, chosen)
+  } else {
+    put_streets(edit frame, app.game, elapsed)
+  }
+
   frame
+}
+
+fn put_streets(edit frame: Frame, game: Game, elapsed: Duration) {
+  frame.put_frame(0, 1, map_view.draw(game, elapsed))
+  frame.put_frame(map_view.size.0, 1, panel.draw(game))
+  frame.put(1, 20, words.whereabouts(game), palette.strong)
+  put_wrapped(edit frame, 1, 21, columns - 2, words.news(game))
+  frame.put(1, 23, key_reminder, palette.faint)
+}
+
+fn put_logbook(edit frame: Frame, game: Game, chosen: Size) {
+  trials = game.logbook.ranked()
+  frame.put_frame(map_view.size.0, 1, logbook_view.draw(trials, chosen))
+  frame.put(1, 23, logbook_reminder, palette.faint)
+  if trials.is_empty() {
+    frame.put_frame(0, 1, map_view.draw_still(game, game.traffic))
+    frame.put(1, 20, words.empty_logbook, palette.strong)
+    frame.put(1, 21, words.how_to_enter_a_trial, palette.plain)
+  } else {
+    trial = trials[chosen].value
+    frame.put_frame(0, 1, map_view.draw_still(game, trial.traffic))
+    frame.put(1, 20, words.verdict_on(game.town, trial), palette.strong)
+    put_wrapped(edit frame, 1, 21, columns - 2, words.closures_in(game.town, trial))
+  }
 }
 
 fn put_heading(edit frame: Frame, app: App) {

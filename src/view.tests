@@ -490,3 +490,208 @@ test "cones moved in shifting traffic are judged against the total when it was l
   _ = screen.press("w")
   expect screen.watch().contains("5h 14m better.")
 }
+
+// Walks to each of these roads and uses a cone there, with a wait after each.
+fn Screen.try_cones(edit self, road_names: [Str]) {
+  for name in road_names {
+    _ = @press("{keys_to(@app.game, road_named(@app.game, name))} ")
+    while not @app.game.is_settled { _ = @press(".") }
+  }
+}
+
+fn road_named(game: Game, name: Str) -> Size {
+  all_names = List.filled_by(game.traffic.roads.size, road => names.road(game.town, road))
+  all_names.find_where(other => other == name) else panic("there's no {name}")
+}
+
+// Reads the logbook's list off the screen.
+fn trials_listed(text: Str) -> List<Text> {
+  var listed = List<Text>()
+  for line in text.lines()[3..19] {
+    var beside_map = ""
+    for column, cell in line.char_list() {
+      if column >= 58 { beside_map.push_char(cell) }
+    }
+
+    if not beside_map.is_blank() { listed.push(beside_map.words().list().join(" ")) }
+  }
+
+  listed
+}
+
+test "b is on the help page and in the key reminder" {
+  expect screen_after("").contains(each("b logbook", "q quit"))
+  expect screen_after("?").contains(each("b             read your logbook", "Press Enter"))
+}
+
+test "an empty logbook says so, and Enter closes it with nothing changed" {
+  var screen = Screen(4)
+  before = screen.press("")
+  expect screen.press("bjk").contains("The logbook is empty.")
+  expect screen.press("\r") == before
+
+  to_alley = keys_to(screen.app.game, road_named(screen.app.game, "Drovers Alley"))
+  expect screen.press("{to_alley} b").contains("The logbook is empty.")
+}
+
+test "the logbook lists the trials, best first, and tells her about the chosen one" {
+  var screen = Screen(4)
+  screen.try_cones(["Drovers Alley"])
+  one = screen.press("b")
+  expect trials_listed(one) == ["> 27:22:56 1 cone"] and one.contains("Closed: Drovers Alley.")
+  expect one.contains("★☆☆  2:20:40 better than on arrival, with no driver slower.")
+
+  _ = screen.press("b")
+  screen.try_cones(["Eel Lane"])
+  two = screen.press("b")
+  expect trials_listed(two) == ["> 24:58:01 2 cones", "27:22:56 1 cone"]
+  expect two.contains("★★★  4:45:35 better than on arrival, with 20 drivers slower.")
+  expect two.contains("Closed: Drovers Alley, Eel Lane.")
+
+  (down, up) = each(("j", "k"), ("\x1b[B", "\x1b[A"))
+  expect trials_listed(screen.press(down.repeat(3))) == ["24:58:01 2 cones", "> 27:22:56 1 cone"]
+  expect screen.press(up) == two and screen.press(up) == two
+  expect screen.press("{down}bb") == two
+}
+
+test "she goes back to a trial's best traffic, and not to what its cones give now" {
+  var screen = Screen(4)
+  screen.try_cones(["Eel Lane"])
+  expect screen.press("b").contains("☆☆☆  0:03:33 worse than on arrival, with 20 drivers slower.")
+  _ = screen.press("b")
+  screen.try_cones(["Drovers Alley", "Drovers Alley"])
+
+  // The ticket has one driver slower here. See the next test, and the question in NOTES.md.
+  expect screen.press("bj").contains("☆☆☆  0:22:47 better than on arrival, with 2 drivers slower.")
+
+  _ = screen.press("br")
+  screen.try_cones(["Eel Lane"])
+  expect screen.press("").contains("Now           29h 47m")
+  expect trials_listed(screen.press("bj")) == ["24:58:01 2 cones", "> 29:20:49 1 cone"]
+  text = screen.press("\r")
+  expect text.contains("Now           29h 20m") and text.contains("Settled           ★★★")
+  expect text.contains("You have gone back to your trial of 29:20:49.")
+}
+
+test "the same cones and total can leave different drivers slower, by how she got there" {
+  (first, second, delays, told) = each(
+    ("Eel Lane", "Drovers Alley", "3 14", "with 2 drivers slower."),
+    ("Drovers Alley", "Eel Lane", "23", "with 1 driver slower."),
+  )
+
+  var screen = Screen(4)
+  screen.try_cones([first, second, "Drovers Alley"])
+  game = screen.app.game
+  changes =
+    List.filled_by(60, i => game.traffic.journey_seconds(i) - game.town.opening.journey_seconds(i))
+  expect changes.filter(change => change > 0).map(delay => "{delay}").join(" ") == delays
+  expect screen.press("bjj").contains("0:22:47 better than on arrival, {told}")
+}
+
+test "a trial that changes nothing is the same as on arrival, with nobody slower" {
+  var screen = Screen(8)
+  traffic = screen.app.game.traffic
+  unused = List.filled_by(traffic.roads.size, road => traffic.cars_on(road)).find(0)
+    else panic("every road is used")
+  expect screen.press("{keys_to(screen.app.game, unused)} b")
+    .contains("☆☆☆  The same as on arrival, with no driver slower.")
+}
+
+test "after going back she's where she was, and counts the trial's cars" {
+  var screen = Screen(4)
+  screen.try_cones(["Drovers Alley", "Eel Lane"])
+  elms = screen.app.game.town.commutes[0].home
+  spot = walk.spot_of(elms)
+  sides = screen.app.game.traffic.roads.filter(road => can_see(spot, road))
+  for (keys, counts) in [("r", "3 23"), ("b\r", "9 29")] {
+    lines = screen.press(keys).lines().map(line => line.char_list())
+    expect screen.app.game.spot == spot
+    expect sides.map(road => count_shown(lines, spot, road)).join(" ") == counts
+  }
+
+  text = screen.press("")
+  expect text.contains("▲ ▲ ▲ ▲ · ·") and text.contains("Now           24h 58m")
+  expect text.contains("Settled")
+}
+
+test "each town has a logbook of its own" {
+  var screen = Screen(2)
+  screen.try_cones(["Malt Avenue"])
+  expect screen.press("nb").contains("The logbook is empty.")
+  _ = screen.press("b")
+  screen.try_cones(["Cooper Alley"])
+  expect trials_listed(screen.press("b")) == ["> 52:26:33 1 cone"]
+  expect trials_listed(screen.press("bpb")) == ["> 33:55:05 1 cone"]
+}
+
+test "no time passes in the logbook, other keys do nothing, and closing it changes nothing" {
+  var screen = Screen()
+  _ = screen.press("{to_shortcut}  {each("w", "t")}")
+  before = screen.app.game
+  opened = screen.press("b")
+  expect screen.press("hl\x1b[C\x1b[D .watrnp?x\t") == opened and screen.watch() == opened
+  expect screen.press(each("b", "\x1b")).contains("Shifting") and screen.app.game == before
+
+  _ = screen.press("bq")
+  expect screen.session.has_quit()
+}
+
+test "in every town, each trial's roads are named and marked, and going back closes just those" {
+  set_time_limit(120s)
+  number = each(1..=blueprints.size)
+  var screen = Screen(number)
+  visited = screen.app.game.town
+  drawing = Drawing(blueprints[number - 1].drawing)
+  for letters in worst_cones[number - 1].words() {
+    screen.try_cones([names.road(visited, drawing.road_between(letters))])
+  }
+
+  for rank in 0..worst_cones[number - 1].words().count() {
+    text = screen.press("b{"j".repeat(rank)}")
+    expect screen.press("\r").contains("Settled")
+    game = screen.app.game
+    total = names.exact_hours(game.traffic.total_seconds())
+    expect trials_listed(text)[rank].starts_with("> {total} {game.traffic.closed.size} cone")
+
+    lines = text.lines().map(line => line.char_list())
+    sentence = text.lines()[21..23].map(line => line.trim()).join(" ")
+    for index, road in game.traffic.roads {
+      (column, row) = cell_of(lines, game.spot, road.from)
+      ends = if road.to == road.from + 1 {
+        [lines[row][column + 1], lines[row][column + 9]]
+      } else {
+        [lines[row + 1][column], lines[row + 4][column]]
+      }
+
+      is_closed = game.traffic.closed.has(index)
+      expect ends.has('▲') == is_closed
+      expect sentence.contains(names.road(visited, index)) == is_closed
+    }
+  }
+}
+
+test "a long logbook scrolls to keep the chosen trial in sight, and stops at its ends" {
+  set_time_limit(120s)
+  var screen = Screen(2)
+  visited = screen.app.game.town
+  for road in 0..visited.opening.roads.size {
+    screen.try_cones([names.road(visited, road)])
+    _ = screen.press("r")
+  }
+
+  totals = screen.app.game.logbook.trials.map(trial => trial.seconds).sorted()
+  expect totals.size == 21
+  _ = screen.press("b")
+  var chosen = 0
+  for key in ("j".repeat(23) + "k".repeat(23)).chars {
+    chosen = if key == 'j' { min(chosen + 1, 20) } else { max(chosen - 1, 0) }
+    whole = List.filled_by(21, rank => {
+      "{if rank == chosen { "> " } else { "" }}{names.exact_hours(totals[rank])} 1 cone"
+    })
+
+    text = screen.press("{key}")
+    listed = trials_listed(text)
+    first = chosen - (listed.find(whole[chosen]) else panic("the chosen trial isn't shown"))
+    expect listed == whole[first..first + 16] and text.contains("Logbook  {chosen + 1} of 21")
+  }
+}

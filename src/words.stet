@@ -1,6 +1,8 @@
 // The sentences under the map.
 import ./game { Game }
+import ./logbook { Trial }
 import ./names { minutes }
+import ./panel
 import ./score
 import ./town { Town }
 import ./traffic { Journey }
@@ -108,4 +110,26 @@ fn outlook(game: Game) -> Text {
   }
 
   "The traffic has settled, {verdict}.{praise}"
+}
+
+pub const empty_logbook = "The logbook is empty."
+pub const how_to_enter_a_trial = "Set a cone down and let the traffic settle, and that's a trial."
+
+// How a trial compares with the town as she found it.
+pub fn verdict_on(town: Town, trial: Trial) -> Text {
+  change = trial.seconds - town.opening.total_seconds()
+  difference = if change == 0 {
+    "The same as"
+  } else {
+    "{names.exact_hours(change.abs())} {if change < 0 { "better" } else { "worse" }} than"
+  }
+
+  slower = trial.drivers_slower_than(town.opening)
+  drivers = if slower == 0 { "no driver" } else { slower.with_noun("driver", "drivers") }
+  stars = panel.stars(score.stars(town, trial.seconds))
+  "{stars}  {difference} on arrival, with {drivers} slower."
+}
+
+pub fn closures_in(town: Town, trial: Trial) -> Text {
+  "Closed: {trial.traffic.closed.map(road => names.road(town, road)).join(", ")}."
 }
