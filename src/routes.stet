@@ -25,6 +25,17 @@ pub spec fn Route.leads(
 // The route uses no road twice, so its driver is just one car on each.
 pub spec fn Route.never_doubles_back(self) -> Bool { @roads.all_distinct(road => road) }
 
+// Tests a route that came from outside the program.
+pub fn Route.is_sound(self, roads: [Road], closed: [Size], start: Junction, end: Junction) -> Bool {
+  if @junctions.size != @roads.size + 1 { return false }
+  for leg, road in @roads {
+    if road >= roads.size or closed.has(road) or @roads[..leg].has(road) { return false }
+    if not roads[road].joins(@junctions[leg], @junctions[leg + 1]) { return false }
+  }
+
+  @junctions[0] == start and @junctions[@roads.size] == end
+}
+
 // How long these roads take together, if `times` has the time of every road in town.
 pub spec fn duration(taken: [Size], times: [Int]) -> Int {
   taken.sum(road => times.get(road) else 0)

@@ -265,6 +265,32 @@ pub fn Traffic.reopen(edit self, road: Size) {
   @turn = 0
 }
 
+// What a save keeps of the traffic. The roads, homes and jobs come from the town.
+pub data SavedTraffic { routes: List<Route>, closed: List<Size>, turn: Size }
+
+pub fn Traffic.saved(self) -> SavedTraffic {
+  SavedTraffic { routes: @drivers.map(driver => driver.route), closed: @closed, turn: @turn }
+}
+
+// Returns the same town's traffic as it was saved, or none if that breaks a rule.
+pub fn Traffic.restored(self, saved: SavedTraffic) -> Traffic? {
+  SavedTraffic { closed, turn, .. } = saved
+  if saved.routes.size != @drivers.size or turn >= max(@drivers.size, 1) { return none }
+  if closed.size > cone_count { return none }
+  for index, road in closed {
+    if road >= @roads.size or closed[..index].has(road) { return none }
+  }
+
+  var drivers = List<Driver>()
+  for index, route in saved.routes {
+    journey = @drivers[index].journey
+    if not route.is_sound(@roads, closed, journey.home, journey.work) { return none }
+    drivers.push(Driver { journey, route })
+  }
+
+  Traffic { roads: @roads, drivers, closed, turn }
+}
+
 // What follows is for the claims. It says what a journey takes by counting heads, with no thought
 // for how a driver would estimate that.
 

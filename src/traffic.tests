@@ -164,3 +164,43 @@ test "traffic settles around any cones, with no car on a closed road" (seed: u32
   traffic.settle()
   for road in traffic.closed { expect traffic.cars_on(road) == 0 }
 }
+
+test "saved traffic is restored exactly, down to whose turn it is" (seed: u32, steps: u8) {
+  opening = random_traffic(seed)
+  var traffic = copy opening
+  traffic.close(seed % 7)
+  for _ in 0..steps % 8 { traffic.step() }
+  expect opening.restored(traffic.saved()) == traffic
+}
+
+test "saved traffic is refused if a driver couldn't take his route" {
+  var traffic = settled(diamond, commuters(3))
+  traffic.close(4)
+  var saved = traffic.saved()
+  saved.routes[2] = each(
+    Route { junctions: [0, 1, 6, 7], roads: [0, 4, 3] },  // on the closed road
+    Route { junctions: [0, 1, 7], roads: [0, 3] },        // with a gap
+    Route { junctions: [0, 1, 7], roads: [0, 5] },        // on no such road
+    Route { junctions: [0, 1, 0, 1, 7], roads: [0, 0, 0, 1] },
+    Route { junctions: [0, 1], roads: [0] },
+    Route { junctions: [1, 7], roads: [1] },
+    Route { junctions: [], roads: [] },
+  )
+  expect traffic.restored(saved) is none
+}
+
+test "saved traffic is refused if its cones, its drivers or its turn are impossible" {
+  roads = diamond + List.filled(7, Road { from: 2, to: 3, kind: :lane })
+  traffic = settled(roads, commuters(3))
+  saved = traffic.saved()
+  expect traffic.restored(SavedTraffic { ..saved, closed: [5, 6, 7, 8, 9, 10], turn: 2 })
+    is not none
+  broken = each(
+    SavedTraffic { ..saved, closed: [5, 6, 7, 8, 9, 10, 11] },
+    SavedTraffic { ..saved, closed: [5, 5] },
+    SavedTraffic { ..saved, closed: [12] },
+    SavedTraffic { ..saved, turn: 3 },
+    SavedTraffic { ..saved, routes: saved.routes[..2] },
+  )
+  expect traffic.restored(broken) is none
+}
