@@ -1,8 +1,10 @@
 // Her work in one town: where she is, and what she can do. This knows nothing about the screen.
+part resuming
+
 import ./logbook { Logbook }
 import ./score { Stars }
 import ./town { Town }
-import ./traffic { CutOff, Driver, Journey, NoConesLeft, Traffic, has_no_route }
+import ./traffic { CutOff, Driver, Journey, NoConesLeft, SavedTraffic, Traffic, has_no_route }
 import ./walk { Direction, Spot }
 
 // The last thing that happened that she should be told about.
@@ -36,6 +38,8 @@ pub type Game {
   pub readonly baseline_seconds: Int? = none,
   // The most that she has earned in this town. Only settled traffic counts.
   pub readonly stars: Stars = 0,
+  // The settled traffic that earned them. A save keeps this, so that her stars can be checked.
+  starred: Frozen<Traffic>,
   pub readonly logbook: Logbook = Logbook(),
 }
   // The traffic is this town's, so its total can be set against this town's targets.
@@ -69,7 +73,13 @@ spec fn Game.deserved_stars(self) -> Int { score.deserved_stars(@town, @traffic.
 pub fn Game.new(take town: Town) -> Game {
   claim result.stars == 0 and result.traffic == town.opening and result.is_news_true()
 
-  var game = Game { traffic: town.opening, spot: walk.spot_of(town.commutes[0].home), town }
+  var game = Game {
+    traffic: town.opening,
+    starred: Frozen.of(town.opening),
+    spot: walk.spot_of(town.commutes[0].home),
+    town,
+  }
+
   game.count_cars()
   game
 }
@@ -78,7 +88,7 @@ pub fn Game.new(take town: Town) -> Game {
 pub fn Game.start_over(edit self) {
   claim @traffic == @town.opening
 
-  self = Game { ..Game(@town), stars: @stars, logbook: @logbook }
+  self = Game { ..Game(@town), stars: @stars, starred: @starred, logbook: @logbook }
 }
 
 // Puts the cones and the drivers back as they were in the trial that has this place in the logbook.
@@ -140,7 +150,8 @@ fn Game.set_traffic(edit self, take traffic: Traffic) {
   @traffic = traffic
   @is_settled = @traffic.is_settled()
   if @is_settled {
-    @stars = max(@stars, score.stars(@town, @traffic.total_seconds()))
+    earned = score.stars(@town, @traffic.total_seconds())
+    if earned > @stars { (@stars, @starred) = (earned, Frozen.of(@traffic)) }
     if not @traffic.closed.is_empty() { @logbook.record(@traffic) }
   }
 

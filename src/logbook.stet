@@ -1,5 +1,5 @@
 // The arrangements of cones that she has tried in one town, and the best that each has given.
-import ./traffic { Traffic }
+import ./traffic { SavedTraffic, Traffic }
 
 // Traffic that settled with at least one cone out.
 pub type Trial { pub readonly traffic: Traffic, pub readonly seconds: Int }
@@ -51,6 +51,26 @@ fn Logbook.find(self, closed: [Size]) -> Size? {
 // The trials as she reads them: by lowest total, then fewest cones, then which was first entered.
 pub fn Logbook.ranked(self) -> List<Frozen<Trial>> {
   @trials.sorted_by(trial => (trial.seconds, trial.traffic.closed.size))
+}
+
+// This traffic's roads have a trial, and its total is at least as low.
+pub fn Logbook.covers(self, traffic: Traffic) -> Bool {
+  @find(traffic.closed) is some(index) and @trials[index].seconds <= traffic.total_seconds()
+}
+
+pub fn Logbook.saved(self) -> List<SavedTraffic> { @trials.map(trial => trial.traffic.saved()) }
+
+// Returns none unless each is a trial in the town that opened like this, with a set of its own.
+pub fn Logbook.restore(opening: Traffic, saved: [SavedTraffic]) -> Logbook? {
+  var logbook = Logbook()
+  for entry in saved {
+    traffic = try opening.restored(entry)
+    if traffic.closed.is_empty() or not traffic.is_settled() { return none }
+    if logbook.find(traffic.closed) is not none { return none }
+    logbook.record(traffic)
+  }
+
+  logbook
 }
 
 spec fn is_same_set(some_roads: [Size], others: [Size]) -> Bool {
