@@ -1,6 +1,7 @@
 // What lasts from the start of the program to its end.
+import bytes { Bytes }
 import ./atlas { blueprints }
-import ./game { Game }
+import ./game { Game, SavedGame }
 import ./town { TownNumber }
 
 pub type App {
@@ -67,4 +68,21 @@ pub fn App.choose_trial(edit self, distance: Int) {
 pub fn App.go_back(edit self) {
   chosen = @chosen_trial.take() else return
   if not @game.logbook.trials.is_empty() { @game.go_back(chosen) }
+}
+
+pub data SavedApp { number: TownNumber, game: SavedGame, left: Map<TownNumber, SavedGame> }
+pub SavedApp is Bytes { is_saved = true }
+
+pub fn App.saved(self) -> SavedApp {
+  var left = Map<TownNumber, SavedGame>()
+  for number, visit in @left { left[number] = visit.saved() }
+  SavedApp { number: @number, game: @game.saved(), left }
+}
+
+// Returns none if any town's game breaks a rule.
+pub fn App.resume(saved: SavedApp) -> App? {
+  if saved.left.has(saved.number) { return none }
+  var left = Map<TownNumber, Game>()
+  for number, visit in saved.left { left[number] = try Game.resume(town.load(number), visit) }
+  App { number: saved.number, game: try Game.resume(town.load(saved.number), saved.game), left }
 }

@@ -4,45 +4,79 @@
 import cli
 import io
 import screen_io { ScreenIo }
+import settings
 import terminal
 import extra/term_ui as ui
 import ./app { App }
+import ./save_file
+import ./saves { BadSave }
 import ./town { TownNumber }
 import ./view
 
 // Walk a jammed town, and find the roads that it would be better off without.
 data Options {
-  town: TownNumber = 1,  // the town to start in, from 1 to 8
+  town: TownNumber?,  // the town to start in, from 1 to 8, if not the one she was last in
+  save: cli.File?,    // where to keep her progress, if not in ~/.woman-with-cones
 }
 
-Options is cli.Cli { town as "TOWN" }
+Options is cli.Cli { town as "TOWN", save as "--save FILE" }
 
 // How long the program has to finish after a signal such as SIGTERM.
 const time_to_stop = 5s
 
-// Takes over the terminal, runs the view until it ends, and then puts the terminal back.
-fn run_on_screen(edit app: App) -> ui.Ending {
+// How the view ended, and whether her progress was then saved.
+data Outcome { ending: ui.Ending, is_saved: Bool }
+
+// Takes over the terminal, runs the view until it ends, saves, and then puts the terminal back.
+fn run_on_screen(edit app: App, path: Path) -> Outcome {
   options = ui.Options { uses_mouse: false }
-  (ending, received) = terminal.full_screen(time_to_stop, screen => with ScreenIo = screen.io() {
-    ui.run(edit app, options, (edit draft, edit provider) => with ui.View = edit provider {
+  (outcome, received) = terminal.full_screen(time_to_stop, screen => with ScreenIo = screen.io() {
+    ending = ui.run(edit app, options, (edit draft, edit provider) => with ui.View = edit provider {
       view.show(edit draft)
     })
+
+    // Signals are still being caught here, so one that comes now can't cut the save short.
+    Outcome { ending, is_saved: as_cleanup(() => save_at_end(app, path)) }
   })
 
   // If a signal stopped the program, it exits by that signal once main has returned.
   if received is some(signal) { Signals.exit_with_signal(signal) }
-  ending
+  outcome
 }
 
-fn main() -> u8 {
+fn save_at_end(app: App, path: Path) -> Bool {
+  save_file.save(path, app) catch e {
+    Log.line("cones: the game couldn't be saved: {e}")
+    return false
+  }
+
+  true
+}
+
+fn save_path(options: Options) -> Path {
+  if options.save is some(file) { return file.path() }
+  settings.path("HOME/.woman-with-cones")
+    else fail settings.invalid("HOME", "it isn't set, so use --save FILE")
+}
+
+pub fn main() -> u8 {
   options = cli.read<Options>("cones") catch e { return cli.report(e) }
-  var app = App(options.town)
-  ending = run_on_screen(edit app) catch e {
+  path = save_path(options) catch e { return io.report(1, "cones: {e}") }
+  resumed = save_file.load(path) catch e {
+    return match e {
+      io.Error(error) => io.report(1, "cones: can't read {error}")
+      BadSave(bad) => io.report(1, "cones: can't resume from {path}: {bad.message}")
+    }
+  }
+
+  var app = resumed else App(options.town else 1)
+  if options.town is some(number) { app.travel(number - app.number) }
+  outcome = run_on_screen(edit app, path) catch e {
     return io.report(1, "cones: can't use the terminal: {e}")
   }
 
-  match ending {
-    :quit => 0
+  match outcome.ending {
+    :quit => if outcome.is_saved { 0 } else { 1 }
     :interrupted => 130  // as a shell reports Ctrl-C
   }
 }

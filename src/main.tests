@@ -1,9 +1,16 @@
 // These tests run the real main on a fake terminal. Time is simulated, so waiting takes no time.
 import sockets { FakeSignals }
-import system { FakeEnv, FakeLog, FakeStdin, FakeStdout }
+import system { FakeDisk, FakeEnv, FakeLog, FakeStdin, FakeStdout }
 import unix { FakeTerminal }
 
-with Env = FakeEnv.new(),
+fn env_with_home() -> FakeEnv {
+  var env = FakeEnv.new()
+  env.vars["HOME"] = "/tmp"
+  env
+}
+
+with Env = env_with_home(),
+  Fs, Disk, FileInfo, FileControl = FakeDisk.new(),
   Log = FakeLog.new(),
   Signals = FakeSignals.new(),
   Stdin = FakeStdin { input: [], stays_open: true },
@@ -49,4 +56,9 @@ test "a town that doesn't exist is refused" {
   run_as_written()
   Env.arguments = [each("0", "9", "x")]
   expect main() == 2 and Stdout.out.is_empty()
+}
+
+test "with no home folder, it asks for a file" {
+  Env.vars = Map()
+  expect main() == 1 and Log.lines.any(line => line.contains("--save FILE"))
 }

@@ -3,6 +3,7 @@
 import random
 import ./drawing { Drawing }
 import ./game { Game }
+import ./playing { keys_to, letter_for, road_named }
 import ./roads { Junction, Road }
 import ./town
 import ./traffic { Driver, Journey }
@@ -161,27 +162,6 @@ test "the game opens on its story, where keys don't reach the town" {
   expect screen.press("?").contains("The Woman with Cones")
   _ = screen.press("q")
   expect screen.session.has_quit()
-}
-
-fn letter_for(direction: Direction) -> Char {
-  :char(letter) = keys_for(direction)[1] else panic("each direction has a letter")
-  letter
-}
-
-// Returns the keys for the shortest walk from where she is onto this road.
-fn keys_to(game: Game, road: Size) -> Text {
-  var found = Map.of_pairs([(game.spot, Text())]), queue: List<Spot> = [game.spot]
-  loop {
-    spot = queue.remove(0)
-    keys = found.get(spot) else panic("a queued spot has been found")
-    if spot.road(game.traffic.roads) == road { return keys }
-    for direction in Direction.all {
-      next = spot.step(direction, game.traffic.roads) else continue
-      if found.has(next) { continue }
-      found[next] = "{keys}{letter_for(direction)}"
-      queue.push(next)
-    }
-  }
 }
 
 test "the whole game can be won from the keyboard, by following the tips" {
@@ -497,11 +477,6 @@ fn Screen.try_cones(edit self, road_names: [Str]) {
     _ = @press("{keys_to(@app.game, road_named(@app.game, name))} ")
     while not @app.game.is_settled { _ = @press(".") }
   }
-}
-
-fn road_named(game: Game, name: Str) -> Size {
-  all_names = List.filled_by(game.traffic.roads.size, road => names.road(game.town, road))
-  all_names.find_where(other => other == name) else panic("there's no {name}")
 }
 
 // Reads the logbook's list off the screen.

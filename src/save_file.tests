@@ -1,0 +1,124 @@
+// These tests run the real main on a simulated machine, where it can be killed and started again.
+import unix
+import extra/tui
+import server/scenarios {
+  HostProcess, becomes_true, main_host, read_file_bytes, start_command, write_file,
+}
+import ./game { Game }
+import ./main as program
+import ./playing { keys_to, road_named }
+import ./town { TownNumber }
+
+const default_file = "/home/her/.woman-with-cones"
+
+fn at_home(story: fn()) {
+  scenarios.run(
+    program.main,
+    autostart: false,
+    settings: ["HOME=/home/her"],
+    files: [("/home/her/notes", "")],
+    story,
+  )
+}
+
+fn screen_of(process: HostProcess) -> Text {
+  var pane = tui.Pane.new(80, 24, 0)
+  _ = pane.push(process.terminal_output().bytes)
+  pane.frame(0).text()
+}
+
+// Types the keys, and waits for the screen to show the text.
+fn press(process: HostProcess, keys: Str, expected: Str) {
+  process.type_text(keys)
+  _ = becomes_true(1s, () => screen_of(process).contains(expected))
+  expect screen_of(process).contains(expected)
+}
+
+// Starts a game, which always opens on the help page, and goes out into the town.
+fn start(arguments: Str, in_town: Int) -> HostProcess {
+  process = start_command(arguments, has_terminal: true)
+  press(process, "", "The Woman with Cones")
+  press(process, "\r", "town {in_town} of 8")
+  process
+}
+
+fn quit(process: HostProcess) -> Int? {
+  process.type_text("q")
+  process.wait_for_exit(5s)
+}
+
+// The keys that set a cone on this road, in a town where she has just arrived.
+fn keys_to_cone(number: TownNumber, name: Str) -> Text {
+  game = Game(town.load(number))
+  "{keys_to(game, road_named(game, name))} "
+}
+
+fn contents_of(file: Str) -> List<u8> { read_file_bytes(file) else panic("{file} is missing") }
+
+test "shifting traffic carries on after a quit, and settles when it would have" with scenarios {
+  at_home(() => {
+    first = start("2", 2)
+    press(first, "tt{keys_to_cone(2, "Ferry Alley")}.....", "You close Ferry Alley")
+    expect quit(first) == 0
+    saved = contents_of(default_file)
+    expect quit(start("", 2)) == 0 and contents_of(default_file) == saved
+
+    second = start("", 2)
+    for shown in ["Shifting", "Ferry Alley is closed.", "▲ ▲ ▲ ▲ ▲ ·", "×"] {
+      press(second, "", shown)
+    }
+
+    press(second, "{".".repeat(10)}b", "The logbook is empty.")
+    press(second, "b", "Shifting…         ☆☆☆")
+    press(second, ".", "Settled           ★★★")
+    press(second, "", "The traffic has settled, 5h 14m better.")
+    press(second, "b", "28:40:14  1 cone")
+  })
+}
+
+test "it saves when it's ended by Ctrl-C, SIGTERM or SIGHUP, even in the logbook" with scenarios {
+  (signal, code) =
+    each((none, 130), (some(unix.SignalKind.term), 143), (some(unix.SignalKind.hup), 129))
+  at_home(() => {
+    first = start("--save progress", 1)
+    press(first, "nlb", "The logbook is empty.")
+    if signal is some(kind) { first.signal(kind) } else { first.type_text("\x03") }
+    expect first.wait_for_exit(5s) == code
+
+    press(start("--save progress", 2), "", "Abbey Lane has")
+    expect read_file_bytes(default_file) is none
+  })
+}
+
+fn check_refused(file: Str, reason: Str) {
+  before = read_file_bytes(file)
+  refused = scenarios.run_command("--save {file}")
+  expect refused.exit_code == 1 and refused.stdout.is_empty()
+  expect refused.stderr.contains(file) and refused.stderr.contains(reason)
+  expect start_command("--save {file}", has_terminal: true).wait_for_exit(5s) == 1
+  expect read_file_bytes(file) == before
+}
+
+test "a file that's unreadable, damaged or against the rules is named and left alone"
+    with scenarios {
+  at_home(() => {
+    expect quit(start("", 1)) == 0
+    good = contents_of(default_file)
+    write_file("greeting", "hello")
+    check_refused("greeting", "damaged")
+    write_file("blank", "")
+    check_refused("blank", "damaged")
+    write_file("half", good[..good.size / 2])
+    check_refused("half", "damaged")
+
+    var forged = saves.decode(good).saved()
+    forged.game.traffic.closed.push(forged.game.traffic.routes[0].roads[0])
+    write_file("forged", saves.encode(forged))
+    check_refused("forged", "breaks a rule")
+
+    write_file("private", good)
+    main_host().edit_disk(disk => disk.denied = ["private"])
+    check_refused("private", "can't read")
+    check_refused("/home/her", "can't read")
+  })
+}
