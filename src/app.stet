@@ -14,6 +14,8 @@ pub type App {
   pub is_reading_help: Bool = true,
   // Her place in the logbook's list, while it's open.
   pub chosen_trial: Size? = none,
+  // The latest try at saving failed.
+  pub has_save_failed: Bool = false,
 }
   // No town is in two places, so none has its stars counted twice.
   claim not @left.has(@number)
@@ -68,6 +70,22 @@ pub fn App.choose_trial(edit self, distance: Int) {
 pub fn App.go_back(edit self) {
   chosen = @chosen_trial.take() else return
   if not @game.logbook.trials.is_empty() { @game.go_back(chosen) }
+}
+
+// A summary that changes just when a star or a trial is gained or bettered, in any town.
+pub data Tally { stars: Int, trials: Int, seconds: Int }
+
+pub fn App.tally(self) -> Tally {
+  var tally = Tally { stars: 0, trials: 0, seconds: 0 }
+  tally.add(@game)
+  for _, visit in @left { tally.add(visit) }
+  tally
+}
+
+fn Tally.add(edit self, visit: Game) {
+  @stars += visit.stars
+  @trials += visit.logbook.trials.size
+  @seconds += visit.logbook.trials.sum(trial => trial.seconds)
 }
 
 pub data SavedApp { number: TownNumber, game: SavedGame, left: Map<TownNumber, SavedGame> }

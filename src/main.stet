@@ -30,27 +30,31 @@ data Outcome { ending: ui.Ending, is_saved: Bool }
 // Takes over the terminal, runs the view until it ends, saves, and then puts the terminal back.
 fn run_on_screen(edit app: App, path: Path) -> Outcome {
   options = ui.Options { uses_mouse: false }
-  (outcome, received) = terminal.full_screen(time_to_stop, screen => with ScreenIo = screen.io() {
-    ending = ui.run(edit app, options, (edit draft, edit provider) => with ui.View = edit provider {
-      view.show(edit draft)
+  var save_error: io.Error? = none
+  (ending, received) = terminal.full_screen(time_to_stop, screen => with ScreenIo = screen.io() {
+    ended = ui.run(edit app, options, (edit draft, edit provider) => with ui.View = edit provider {
+      show_and_save(edit draft, path)
     })
 
     // Signals are still being caught here, so one that comes now can't cut the save short.
-    Outcome { ending, is_saved: as_cleanup(() => save_at_end(app, path)) }
+    as_cleanup(() => save_file.save(path, app)) catch e { save_error = e }
+    ended
   })
+
+  if save_error is some(error) { Log.line("cones: the game couldn't be saved: {error}") }
 
   // If a signal stopped the program, it exits by that signal once main has returned.
   if received is some(signal) { Signals.exit_with_signal(signal) }
-  outcome
+  Outcome { ending, is_saved: save_error is none }
 }
 
-fn save_at_end(app: App, path: Path) -> Bool {
-  save_file.save(path, app) catch e {
-    Log.line("cones: the game couldn't be saved: {e}")
-    return false
-  }
+fn show_and_save(edit app: App, path: Path) {
+  before = app.tally()
+  view.show(edit app)
+  if app.tally() == before { return }
 
-  true
+  app.has_save_failed = false
+  save_file.save(path, app) catch _ { app.has_save_failed = true }
 }
 
 fn save_path(options: Options) -> Path {

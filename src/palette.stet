@@ -5,6 +5,7 @@ pub const plain = Style {}
 pub const strong = Style { bold: true }
 pub const chosen = Style { bold: true, reverse: true }
 pub const faint = Style { color: :numbered(244) }
+pub const warning = Style { color: :red, bold: true, reverse: true }
 
 pub const worker = Style { color: :numbered(16), background: :numbered(226), bold: true }
 pub const cone = Style { color: :numbered(208), bold: true }

@@ -1,13 +1,16 @@
 // These tests run the real main on a simulated machine, where it can be killed and started again.
+import sim
 import unix
 import extra/tui
 import server/scenarios {
-  HostProcess, becomes_true, main_host, read_file_bytes, start_command, write_file,
+  HostProcess, becomes_true, main_host, read_file_bytes, set_disk_fault, start_command, write_file,
 }
 import ./game { Game }
 import ./main as program
+import ./names
 import ./playing { keys_to, road_named }
 import ./town { TownNumber }
+import ./walk { Direction }
 
 const default_file = "/home/her/.woman-with-cones"
 
@@ -120,5 +123,116 @@ test "a file that's unreadable, damaged or against the rules is named and left a
     main_host().edit_disk(disk => disk.denied = ["private"])
     check_refused("private", "can't read")
     check_refused("/home/her", "can't read")
+  })
+}
+
+test "stars and trials outlast SIGKILL, and a town that's given is the one that opens"
+    with scenarios {
+  at_home(() => {
+    first = start("", 1)
+    press(first, keys_to_cone(1, "Jubilee Alley"), "★★★")
+    scenarios.wait(1s)
+    first.signal(:kill)
+
+    second = start("5", 5)
+    press(second, "", "★ 3 of 24")
+    press(second, "pppp", "Jubilee Alley is closed.")
+    press(second, "b", "30:34:31  1 cone")
+  })
+}
+
+fn saved_game() -> Game { saves.decode(contents_of(default_file)).game }
+
+test "a trial is saved when it's gained or bettered, even in a wait, and nothing else is"
+    with scenarios {
+  set_time_limit(120s)
+  at_home(() => {
+    process = start("4", 4)
+    press(process, "lhtanpr", "Since the new shortcut")
+    expect read_file_bytes(default_file) is none
+
+    press(process, keys_to_cone(4, "Eel Lane"), "You close Eel Lane")
+    game = saved_game()
+    expect game.stars == 0 and names.exact_hours(game.logbook.trials[0].seconds) == "29:47:09"
+    for keys in ["{keys_to(game, road_named(game, "Drovers Alley"))} ", " "] {
+      press(process, keys, "Shifting")
+      process.type_text("w")
+      expect becomes_true(20s, () => screen_of(process).contains("Settled"))
+    }
+
+    expect names.exact_hours(saved_game().logbook.trials[0].seconds) == "29:20:49"
+  })
+}
+
+test "if saving fails she's told and plays on, and q's exit code goes by the last save"
+    with scenarios {
+  is_mended = each(false, true)
+  at_home(() => {
+    process = start("", 1)
+    set_disk_fault(each(:full, :error))
+    press(process, keys_to_cone(1, "Jubilee Alley"), "The game couldn't be saved")
+    press(process, "", "Settled           ★★★")
+    press(process, "b", "30:34:31  1 cone")
+    if is_mended {
+      set_disk_fault(:ok)
+      expect quit(process) == 0
+      press(start("", 1), "b", "30:34:31  1 cone")
+    } else {
+      expect quit(process) == 1
+      expect screen_of(process).contains("cones: the game couldn't be saved")
+    }
+  })
+}
+
+test "the next save makes up for one that failed, and takes the warning down" with scenarios {
+  at_home(() => {
+    process = start("", 1)
+    set_disk_fault(:full)
+    press(process, keys_to_cone(1, "Jubilee Alley"), "The game couldn't be saved")
+    set_disk_fault(:ok)
+    press(process, "n{keys_to_cone(2, "Ferry Alley")}{".".repeat(16)}", "★ 6 of 24")
+    expect not screen_of(process).contains("couldn't be saved")
+    expect saves.decode(contents_of(default_file)).total_stars() == 6
+  })
+}
+
+test "a signal in the middle of a slow save doesn't lose what was being saved" with scenarios {
+  at_home(() => {
+    process = start("", 1)
+    set_disk_fault(:slow(200ms))
+    process.type_text(keys_to_cone(1, "Jubilee Alley"))
+    scenarios.wait(100ms)
+    expect read_file_bytes(default_file) is none
+    process.signal(:term)
+    expect process.wait_for_exit(10s) == 143 and saved_game().stars == 3
+  })
+}
+
+test "a kill, a power cut or a failing disk leaves the previous save or the new one"
+    with scenarios {
+  set_time_limit(120s)
+  at_home(() => {
+    var app = App(1)
+    for direction in List.filled(5, Direction.east) + List.filled(7, Direction.south) {
+      app.game.walk(direction)
+    }
+
+    previous = saves.encode(app.saved())
+    write_file(default_file, previous)
+
+    // A panic in the view undoes her key, and then even a save that works has no cone in it.
+    may_panic = each(false, true)
+    left_out: List<sim.FaultKind> = if may_panic { [] } else { [:task_panic] }
+    exit_code = simulate(except: left_out, () => {
+      process = start_command("", has_terminal: true)
+      _ = becomes_true(1s, () => screen_of(process).contains("The Woman with Cones"))
+      process.type_text("\r q")
+      process.wait_for_exit(60s)
+    })
+
+    app.game.use_cone()
+    found = contents_of(default_file)
+    expect found == saves.encode(app.saved())
+      or (found == previous and (exit_code != 0 or may_panic))
   })
 }

@@ -49,7 +49,8 @@ pub fn show(edit app: App) {
   if ui.every("tick", tick) and app.is_waiting { app.keep_waiting() }
   elapsed = ui.elapsed()
   ui.canvas((edit frame) => {
-    page = if app.is_reading_help { help.draw((columns, rows)) } else { draw(app, elapsed) }
+    var page = if app.is_reading_help { help.draw((columns, rows)) } else { draw(app, elapsed) }
+    if app.has_save_failed { put_save_warning(edit page) }
     put_centered(edit frame, page)
   })
 }
@@ -160,6 +161,11 @@ fn put_heading(edit frame: Frame, app: App) {
   }
 
   frame.put(columns - 1 - earned.char_count(), 0, earned, palette.star)
+}
+
+// This just fits in the heading, between the longest name and "Every town is moving!"
+fn put_save_warning(edit frame: Frame) {
+  frame.put(31, 0, "The game couldn't be saved", palette.warning)
 }
 
 fn put_legend(edit frame: Frame, row: Int) {

@@ -670,3 +670,12 @@ test "a long logbook scrolls to keep the chosen trial in sight, and stops at its
     expect listed == whole[first..first + 16] and text.contains("Logbook  {chosen + 1} of 21")
   }
 }
+
+test "the warning of a failed save is on every page, and hides nothing" {
+  var screen = Screen(8)
+  before = screen.press(each("", "b", "?"))
+  screen.app.has_save_failed = true
+  (start, some(rest)) =
+    screen.press("").cut_text("The game couldn't be saved") else panic("no warning")
+  expect "{start}{rest}".words().list() == before.words().list()
+}
