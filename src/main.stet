@@ -8,8 +8,7 @@ import settings
 import terminal
 import extra/term_ui as ui
 import ./app { App }
-import ./save_file
-import ./saves { BadSave }
+import ./save_file { SaveFile }
 import ./town { TownNumber }
 import ./view
 
@@ -28,16 +27,16 @@ const time_to_stop = 5s
 data Outcome { ending: ui.Ending, is_saved: Bool }
 
 // Takes over the terminal, runs the view until it ends, saves, and then puts the terminal back.
-fn run_on_screen(edit app: App, path: Path) -> Outcome {
+fn run_on_screen(edit app: App, file: SaveFile) -> Outcome {
   options = ui.Options { uses_mouse: false }
   var save_error: io.Error? = none
   (ending, received) = terminal.full_screen(time_to_stop, screen => with ScreenIo = screen.io() {
     ended = ui.run(edit app, options, (edit draft, edit provider) => with ui.View = edit provider {
-      show_and_save(edit draft, path)
+      show_and_save(edit draft, file)
     })
 
     // Signals are still being caught here, so one that comes now can't cut the save short.
-    as_cleanup(() => save_file.save(path, app)) catch e { save_error = e }
+    as_cleanup(() => file.save(app)) catch e { save_error = e }
     ended
   })
 
@@ -48,13 +47,13 @@ fn run_on_screen(edit app: App, path: Path) -> Outcome {
   Outcome { ending, is_saved: save_error is none }
 }
 
-fn show_and_save(edit app: App, path: Path) {
+fn show_and_save(edit app: App, file: SaveFile) {
   before = app.tally()
   view.show(edit app)
   if app.tally() == before { return }
 
   app.has_save_failed = false
-  save_file.save(path, app) catch _ { app.has_save_failed = true }
+  file.save(app) catch _ { app.has_save_failed = true }
 }
 
 fn save_path(options: Options) -> Path {
@@ -66,16 +65,18 @@ fn save_path(options: Options) -> Path {
 pub fn main() -> u8 {
   options = cli.read<Options>("cones") catch e { return cli.report(e) }
   path = save_path(options) catch e { return io.report(1, "cones: {e}") }
-  resumed = save_file.load(path) catch e {
-    return match e {
-      io.Error(error) => io.report(1, "cones: can't read {error}")
-      BadSave(bad) => io.report(1, "cones: can't resume from {path}: {bad.message}")
-    }
+  file = SaveFile.open(path) catch e {
+    if e.reason is :busy { return io.report(1, "cones: another game is using {path}") }
+    return io.report(1, "cones: can't read {e}")
+  }
+
+  resumed = file.resume() catch e {
+    return io.report(1, "cones: can't resume from {path}: {e.message}")
   }
 
   var app = resumed else App(options.town else 1)
   if options.town is some(number) { app.travel(number - app.number) }
-  outcome = run_on_screen(edit app, path) catch e {
+  outcome = run_on_screen(edit app, file) catch e {
     return io.report(1, "cones: can't use the terminal: {e}")
   }
 

@@ -1,4 +1,5 @@
 // These tests run the real main on a simulated machine, where it can be killed and started again.
+import file_details
 import sim
 import unix
 import extra/tui
@@ -234,5 +235,45 @@ test "a kill, a power cut or a failing disk leaves the previous save or the new 
     found = contents_of(default_file)
     expect found == saves.encode(app.saved())
       or (found == previous and (exit_code != 0 or may_panic))
+  })
+}
+
+test "a second game is refused a running game's file, and the first plays on" with scenarios {
+  at_home(() => {
+    first = start("", 1)
+    check_refused(default_file, "another game")
+    press(first, keys_to_cone(1, "Jubilee Alley"), "★★★")
+    check_refused(default_file, "another game")
+    main_host()
+      .run_function(() => file_details.make_symlink("/home/her/.woman-with-cones", "alias"))
+    check_refused("alias", "another game")
+    expect quit(start("--save /home/her/another", 1)) == 0
+
+    press(first, "n", "town 2 of 8")
+    expect quit(first) == 0
+    press(start("", 2), "", "★ 3 of 24")
+  })
+}
+
+test "of several games that start at once, just one gets the file" with scenarios {
+  set_time_limit(120s)
+  at_home(() => simulate(only: [], () => {
+    processes = List.filled_by(3, _ => start_command("", has_terminal: true))
+    expect becomes_true(60s, () => processes.count(process => process.exit_code() == 1) == 2)
+    winner = processes.first_where(process => process.exit_code() is none) else panic("all ended")
+    winner.type_text("q")
+    expect winner.wait_for_exit(60s) == 0
+  }))
+}
+
+test "games that began with no folder to save in don't save over each other" with scenarios {
+  at_home(() => {
+    (first, second) = (start("--save later/progress", 1), start("--save later/progress", 1))
+    write_file("later/notes", "")
+    press(first, keys_to_cone(1, "Jubilee Alley"), "★★★")
+    check_refused("later/progress", "another game")
+    expect quit(first) == 0
+    saved = contents_of("later/progress")
+    expect quit(second) == 1 and contents_of("later/progress") == saved
   })
 }
