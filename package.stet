@@ -6,3 +6,6 @@ limits src/main.stet
   // It only edits the save and its lock, but no narrower line allows FILE.lock for any --save FILE.
   may edit anything
   only src/save_file may use files
+
+limits test/long_logbook.stet
+  only test/long_logbook may use files
