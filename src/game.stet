@@ -52,12 +52,30 @@ pub type Game {
       count.cars == @traffic.drivers.count(driver => driver.route.roads.has(road))
     }
   }
+  // Her counts and tips are ones that a save may hold.
+  claim every road, count in @notebook {
+    road < @traffic.roads.size and 0 <= count.cars <= @traffic.drivers.size
+  }
+  claim @tips_taken <= @town.closures.size + 1
+  claim if @baseline_seconds is some(seconds) { seconds >= 0 }
   // She has all the stars that settled traffic deserves.
   claim if @is_settled { @stars >= @deserved_stars() }
+  // Her stars are just those of some settled traffic in this town, and no trial deserves more.
+  claim @starred.value.has_same_town_as(@town.opening)
+    and @starred.value.snapshot().is_everyone_content()
+  claim @stars == score.deserved_stars(@town, @starred.value.total_time())
+  claim every trial in @logbook.trials { score.deserved_stars(@town, trial.seconds) <= @stars }
+  // The logbook is this town's, and settled traffic with a cone out is never missing from it.
+  claim @logbook.is_about(@town.opening)
+  claim if @is_settled and not @traffic.closed.is_empty() {
+    @logbook.has_trial_as_good_as(@traffic)
+  }
   // Stars are never lost, and she only gains those that settled traffic deserves.
   claim every method {
     @stars == old @stars or (@stars > old @stars and @is_settled and @stars == @deserved_stars())
   }
+  // No trial is ever lost, or replaced by one that's no better.
+  claim every method { @logbook.keeps_the_best_of(old @logbook) }
   // Nothing else that she does takes any time, or moves a car or a cone.
   claim every pub method except [walk, pass_time, use_cone, start_over, go_back] {
     @traffic == old @traffic
@@ -86,7 +104,7 @@ pub fn Game.new(take town: Town) -> Game {
 
 // Puts the town back as she found it. She keeps her stars and her logbook.
 pub fn Game.start_over(edit self) {
-  claim @traffic == @town.opening
+  claim @traffic == @town.opening and @logbook == old @logbook
 
   self = Game { ..Game(@town), stars: @stars, starred: @starred, logbook: @logbook }
 }
@@ -94,6 +112,12 @@ pub fn Game.start_over(edit self) {
 // Puts the cones and the drivers back as they were in the trial that has this place in the logbook.
 pub fn Game.go_back(edit self, rank: Size) {
   require rank < @logbook.trials.size
+  claim @is_settled
+    and (old @logbook).ranked().get(rank) is some(trial)
+    and @traffic == trial.traffic
+    and @traffic.total_time() == trial.seconds
+  claim @spot == old @spot and @tips_taken == old @tips_taken and @stars == old @stars
+  claim @logbook == old @logbook
 
   trials = @logbook.ranked()
   @set_traffic(trials[rank].traffic)
@@ -138,6 +162,9 @@ fn Game.set_traffic(edit self, take traffic: Traffic) {
   proved require traffic.has_same_town_as(@traffic)
   claim @traffic == traffic and @spot == old @spot and @news == old @news
 
+  // The logbook only changes when a car or a cone has moved.
+  claim if traffic.snapshot() == (old @traffic).snapshot() { @logbook == old @logbook }
+
   // What she can see is always freshly counted.
   claim every road in @spot.roads_in_sight(@traffic.roads) {
     @notebook.get(road) is some(count) and count.is_fresh
@@ -159,6 +186,10 @@ fn Game.set_traffic(edit self, take traffic: Traffic) {
 }
 
 fn Game.count_cars(edit self) {
+  claim every road in @spot.roads_in_sight(@traffic.roads) {
+    @notebook.get(road) is some(count) and count.is_fresh
+  }
+
   for road in @spot.roads_in_sight(@traffic.roads) {
     @notebook[road] = Count { cars: @traffic.cars_on(road) }
   }
@@ -299,7 +330,8 @@ spec fn Game.is_news_true(self) -> Bool {
     :no_cones_left => @traffic.closed.size == 6
     :would_cut_off(journey) =>
       @road() is some(road) and has_no_route(@traffic.roads, @traffic.closed + [road], journey)
-    :went_back => @logbook.trials.any(trial => trial.traffic.snapshot() == @traffic.snapshot())
+    :went_back =>
+      @is_settled and @logbook.trials.any(trial => trial.traffic.snapshot() == @traffic.snapshot())
     // These are history, or else their words are worked out each time that they're shown.
     :nothing | :arrived | :asked(_) | :tip => true
   }

@@ -13,6 +13,8 @@ pub data SavedGame {
 }
 
 pub fn Game.saved(self) -> SavedGame {
+  claim @is_saved_as(result)
+
   SavedGame {
     traffic: @traffic.saved(),
     starred: @starred.value.saved(),
@@ -26,6 +28,10 @@ pub fn Game.saved(self) -> SavedGame {
 
 // Returns none if the saved game breaks a rule.
 pub fn Game.resume(take town: Town, saved: SavedGame) -> Game? {
+  claim if result is some(game) {
+    game.town == town and game.is_saved_as(saved) and game.news is :nothing
+  }
+
   SavedGame { spot, notebook, tips_taken, baseline_seconds, .. } = saved
   traffic = try town.opening.restored(saved.traffic)
   starred = try town.opening.restored(saved.starred)
@@ -70,4 +76,32 @@ fn could_have_counted(notebook: Map<Size, Count>, traffic: Traffic) -> Bool {
       and 0 <= count.cars <= traffic.drivers.size
       and (not count.is_fresh or count.cars == traffic.cars_on(road))
   })
+}
+
+spec fn Game.is_saved_as(self, saved: SavedGame) -> Bool {
+  @traffic.is_saved_as(saved.traffic)
+    and @starred.value.is_saved_as(saved.starred)
+    and @logbook.is_saved_as(saved.trials)
+    and @spot == saved.spot
+    and identical(@notebook, saved.notebook)
+    and @tips_taken == saved.tips_taken
+    and @baseline_seconds == saved.baseline_seconds
+}
+
+// Saving and resuming changes nothing but her last message.
+pub proof fn resuming_changes_nothing(game: Game) {
+  claim if Game.resume(game.town, game.saved()) is some(resumed) {
+    identical(resumed, Game { ..game, news: :nothing })
+  }
+}
+
+// The checks never shut her out of her own save, if she's on the streets and has counted there.
+pub proof fn her_own_save_is_accepted(game: Game, saved: SavedGame) {
+  require game.is_saved_as(saved)
+
+  spec in_sight = game.spot.roads_in_sight(game.traffic.roads)
+  claim if not in_sight.is_empty()
+      and (every road in in_sight { game.notebook.get(road) is some(count) and count.is_fresh }) {
+    Game.resume(game.town, saved) is not none
+  }
 }

@@ -27,6 +27,8 @@ pub spec fn Route.never_doubles_back(self) -> Bool { @roads.all_distinct(road =>
 
 // Tests a route that came from outside the program.
 pub fn Route.is_sound(self, roads: [Road], closed: [Size], start: Junction, end: Junction) -> Bool {
+  claim result == (@leads(roads, closed, start, end) and @never_doubles_back())
+
   if @junctions.size != @roads.size + 1 { return false }
   for leg, road in @roads {
     if road >= roads.size or closed.has(road) or @roads[..leg].has(road) { return false }

@@ -11,6 +11,8 @@ pub table BadSave | message: LogLine {
 const checksum_size = 4
 
 pub fn encode(saved: SavedApp) -> List<u8> {
+  claim unpack(result) == saved
+
   var contents = bytes.encode(saved)
   contents.extend(crc.crc32c(0, contents).le_bytes())
   contents

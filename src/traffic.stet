@@ -31,6 +31,8 @@ pub type Traffic {
   claim every driver in @drivers { driver.route.never_doubles_back() }
   // She has six cones.
   claim @closed.size <= 6
+  // Each cone is on a road of its own.
+  claim @closed.all_distinct(road => road) and every road in @closed { road < @roads.size }
   // It's always some driver's turn, if there are any.
   claim @turn < max(@drivers.size, 1)
   // Nothing changes the roads, or anyone's home or job.
@@ -165,12 +167,16 @@ pub fn Traffic.step(edit self) {
   // No more than four drivers change route.
   claim range_list(0, @drivers.size).count(i => @drivers[i] != (old @drivers)[i]) <= 4
 
+  // Settled traffic stays as it is.
+  claim if (old self).snapshot().is_everyone_content() { @snapshot() == (old self).snapshot() }
+
   // Unless it had settled already, the traffic is nearer to settling.
   claim (old self).snapshot().is_everyone_content() or @unrest() < (old self).unrest()
 
   spec before = self
   for done in 0..min(drivers_per_step, @drivers.size) {
     invariant @is_turns_after(before, done)
+    invariant if before.snapshot().is_everyone_content() { @drivers == before.drivers }
     invariant range_list(0, @drivers.size).count(i => @drivers[i] != before.drivers[i]) <= done
     invariant potential(@roads, @drivers) < potential(@roads, before.drivers)
       or (@drivers == before.drivers and every i in 0..@drivers.size {
@@ -269,11 +275,22 @@ pub fn Traffic.reopen(edit self, road: Size) {
 pub data SavedTraffic { routes: List<Route>, closed: List<Size>, turn: Size }
 
 pub fn Traffic.saved(self) -> SavedTraffic {
+  claim @is_saved_as(result)
+
   SavedTraffic { routes: @drivers.map(driver => driver.route), closed: @closed, turn: @turn }
 }
 
 // Returns the same town's traffic as it was saved, or none if that breaks a rule.
 pub fn Traffic.restored(self, saved: SavedTraffic) -> Traffic? {
+  claim if result is some(traffic) {
+    traffic.has_same_town_as(self) and traffic.is_saved_as(saved)
+  }
+
+  // Whatever traffic was saved, it's accepted and comes back the same.
+  claim every traffic: Traffic {
+    if traffic.has_same_town_as(self) and traffic.is_saved_as(saved) { result == traffic }
+  }
+
   SavedTraffic { closed, turn, .. } = saved
   if saved.routes.size != @drivers.size or turn >= max(@drivers.size, 1) { return none }
   if closed.size > cone_count { return none }
@@ -369,6 +386,13 @@ pub spec fn Traffic.has_same_town_as(self, before: Traffic) -> Bool {
   @roads == before.roads
     and @drivers.size == before.drivers.size
     and every i, driver in before.drivers { @drivers[i].journey == driver.journey }
+}
+
+pub spec fn Traffic.is_saved_as(self, saved: SavedTraffic) -> Bool {
+  @closed == saved.closed
+    and @turn == saved.turn
+    and @drivers.size == saved.routes.size
+    and every i, driver in @drivers { driver.route == saved.routes[i] }
 }
 
 // How many drivers go ahead of this one, in a round of `count` that starts with `first`.
