@@ -33,6 +33,7 @@ pub fn Logbook.new() -> Logbook { Logbook {} }
 pub fn Logbook.record(edit self, traffic: Traffic) {
   proved require traffic.snapshot().is_everyone_content(), not traffic.closed.is_empty()
   claim @has_trial_as_good_as(traffic)
+  claim if (old self).has_trial_as_good_as(traffic) { self == old self }
 
   // No trial is lost or moved, and one is replaced just when its roads give a strictly lower total.
   claim @trials.size >= (old @trials).size and every i, trial in old @trials {
