@@ -120,6 +120,9 @@ pub fn Game.go_back(edit self, rank: Size) {
   claim @logbook == old @logbook
 
   trials = @logbook.ranked()
+
+  // The trial is in the logbook already, so entering it again changes nothing.
+  prove @logbook.has_trial_as_good_as(trials[rank].traffic)
   @set_traffic(trials[rank].traffic)
   @baseline_seconds = none
   @news = :went_back
@@ -162,8 +165,9 @@ fn Game.set_traffic(edit self, take traffic: Traffic) {
   proved require traffic.has_same_town_as(@traffic)
   claim @traffic == traffic and @spot == old @spot and @news == old @news
 
-  // The logbook only changes when a car or a cone has moved.
+  // The logbook only changes when a car or a cone has moved, and that's new or better.
   claim if traffic.snapshot() == (old @traffic).snapshot() { @logbook == old @logbook }
+  claim if (old @logbook).has_trial_as_good_as(traffic) { @logbook == old @logbook }
 
   // What she can see is always freshly counted.
   claim every road in @spot.roads_in_sight(@traffic.roads) {
