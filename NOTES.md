@@ -1,8 +1,7 @@
 # Notes
 
 ## Open questions about the spec
-- **Is "one driver slower" in the logbook ticket's case 2 a slip?** Played as written, Eel Lane's trial of 29:20:49 has two drivers strictly slower than on arrival: Cleo Clegg by 3 seconds, and Edna Finch by 14. The game follows the rule, and shows two. The same total has one driver slower if she cones Drovers Alley first, or picks it up without waiting.
-- **Should the game start where it can't save?** The ticket only covers writing that fails later. Here it plays on if the save's folder is missing or read-only, and says so when a save fails. If another game writes the file before this one can, this one never saves over it.
+None.
 
 ## Rules that must always hold
 1. A driver only leaves an open route for one that's strictly quicker, with his own car counted on it. Restarting and going back to a trial turn back the clock, so no driver is choosing then.
@@ -19,11 +18,15 @@
 12. Quitting and resuming changes nothing in any town, and a resumed game obeys all these rules.
 13. Killing the game at any moment leaves the previous save or the new one, whole.
 14. A save that can't be read, is damaged, breaks a rule or is in use by another game is refused, and left untouched.
+15. `m` never changes how many cones are out, and never moves any but the latest. That's the one most recently set down or moved, of those still out in this town. After going back, it's the one that was latest when that trial's traffic was entered.
+16. No star or trial comes from the moment between lifting a cone with `m` and setting it down.
+17. Saves from earlier versions still resume, with nothing lost.
 
 ## Other rules
 - Roads run both ways, and cars in either direction count toward one time.
 - One cone closes one road. It can't go on a junction, and it doesn't stop her from walking through.
 - A cone that would cut someone off is refused. Otherwise its road's drivers are diverted at once, one at a time.
+- `m` is refused too if it would cut someone off, even with the cone's old road open again. The cone then stays where it was, and is still the latest.
 - Time passes only when she steps, stands or waits. Asking, moving a cone and walking into a wall take none, and the moving arrows are only a picture.
 - A driver who can gain takes the quickest route when his turn comes. Drivers reconsider in a fixed order, which starts over whenever a cone is moved. Nothing is random.
 - From a junction she counts, and can ask on, every road that meets there. A count gets a `?` once any driver in town has changed route.
@@ -34,6 +37,7 @@
 - `q` and `r` don't ask first, and keys work even while the window is too small to show the game.
 - Opening the logbook ends a wait, as any key does. Its map shows the chosen trial's cones and jams in place of her own, with no counts or tips. The terminal's Ctrl-Z and Ctrl-L still work there.
 - After going back, as after restarting, there's no verdict on the traffic until she moves a cone.
+- If the save's folder is missing or read-only, the game plays on, and says so when a save fails. If another game writes the file before this one can, this one never saves over it.
 - The warning that a save failed stays on every page until one succeeds.
 - If the last save fails after Ctrl-C or a signal, the game still ends as it would have, with 130 or by that signal.
 - With neither `--save` nor HOME, the game says so and exits with 1.

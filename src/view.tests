@@ -535,8 +535,6 @@ test "she goes back to a trial's best traffic, and not to what its cones give no
   expect screen.press("b").contains("☆☆☆  0:03:33 worse than on arrival, with 20 drivers slower.")
   _ = screen.press("b")
   screen.try_cones(["Drovers Alley", "Drovers Alley"])
-
-  // The ticket has one driver slower here. See the next test, and the question in NOTES.md.
   expect screen.press("bj").contains("☆☆☆  0:22:47 better than on arrival, with 2 drivers slower.")
 
   _ = screen.press("br")
