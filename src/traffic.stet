@@ -20,7 +20,7 @@ pub data NoConesLeft {}
 pub type Traffic {
   pub readonly roads: List<Road>,
   pub readonly drivers: List<Driver> = [],
-  // The roads that have a cone on them.
+  // The roads that have a cone on them, in the order that they were closed.
   pub readonly closed: List<Size> = [],
   // The driver who reconsiders next. They take turns, and start over whenever a cone is moved, so
   // that what a closure does never depends on how long she took to walk there.
@@ -271,6 +271,27 @@ pub fn Traffic.reopen(edit self, road: Size) {
   @turn = 0
 }
 
+// Moves the latest cone to an open road. That road's drivers are diverted, and may use the one that
+// the cone has left.
+pub fn Traffic.move_cone(edit self, road: Size) {
+  require road < @roads.size, not @closed.has(road), not @closed.is_empty()
+  spec closed = with_latest_moved(old @closed, road)
+  claim if fails { identical(self, old self) } else { @closed == closed }
+  claim if succeeds { @snapshot().has_diverted(road, old @drivers) and @turn == 0 }
+
+  // It needs no spare cone, so it's only refused if somebody would have no way round.
+  claim never fails NoConesLeft
+  claim if fails CutOff(refusal) {
+    @drivers.any(driver => driver.journey == refusal.journey)
+      and has_no_route(@roads, closed, refusal.journey)
+  }
+
+  var moved = self
+  moved.reopen(@closed[@closed.size - 1])
+  moved.close(road)
+  self = moved
+}
+
 // What a save keeps of the traffic. The roads, homes and jobs come from the town.
 pub data SavedTraffic { routes: List<Route>, closed: List<Size>, turn: Size }
 
@@ -333,6 +354,10 @@ spec fn rerouted(drivers: [Driver], index: Int, route: Route) -> [Driver] {
 
 pub spec fn has_no_route(roads: [Road], closed: [Size], journey: Journey) -> Bool {
   every route: Route { not route.leads(roads, closed, journey.home, journey.work) }
+}
+
+pub spec fn with_latest_moved(closed: [Size], road: Size) -> [Size] {
+  if closed.is_empty() { closed } else { closed[..closed.size - 1] + [road] }
 }
 
 // The traffic as a driver finds it when he has to choose, which may be partway through a change.

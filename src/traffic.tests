@@ -148,6 +148,39 @@ test "a seventh road can't be closed until a cone is picked up" {
   expect traffic.closed == [0, 1, 3, 4, 5, 6]
 }
 
+test "a moved cone's drivers may take the road that it has left, and nobody else moves" {
+  lane = Road { from: 0, to: 7, kind: :lane }
+  var traffic = settled([Road { ..lane, kind: :alley }, lane, lane], commuters(10))
+  traffic.close(0)
+  traffic.move_cone(1)
+  expect traffic.closed == [1] and traffic.cars_on(each(0, 2)) == 5
+}
+
+test "a cone can be moved to the only way to work, if that opens another" {
+  var traffic = settled(diamond, commuters(60))
+  traffic.close(1)
+  traffic.move_cone(3)
+  expect traffic.closed == [3] and traffic.cars_on(1) == 60
+}
+
+test "a move that would cut someone off leaves the cone, and whose turn it is, as they were" {
+  spur = Road { from: 7, to: 8, kind: :lane }
+  stranded = Journey { home: 0, work: 8 }
+  var traffic = settled(diamond + [spur], commuters(6) + [stranded])
+  traffic.close(4)
+  traffic.step()
+  before = traffic
+  expect traffic.move_cone(5) fails CutOff { journey: stranded }
+  expect traffic == before
+}
+
+test "with all six cones out, the latest can still be moved" {
+  var traffic = settled(List.filled(8, Road { from: 0, to: 7, kind: :lane }), commuters(8))
+  for road in [5, 0, 4, 1, 3, 2] { traffic.close(road) }
+  traffic.move_cone(6)
+  expect traffic.closed == [5, 0, 4, 1, 3, 6]
+}
+
 test "traffic settles around any cones, with no car on a closed road" (seed: u32, moves: [u8; 6]) {
   var traffic = random_traffic(seed)
   for move in moves {
