@@ -4,7 +4,9 @@ part resuming
 import ./logbook { Logbook }
 import ./score { Stars }
 import ./town { Town }
-import ./traffic { CutOff, Driver, Journey, NoConesLeft, SavedTraffic, Traffic, has_no_route }
+import ./traffic {
+  CutOff, Driver, Journey, NoConesLeft, SavedTraffic, Traffic, has_no_route, with_latest_moved,
+}
 import ./walk { Direction, Spot }
 
 // The last thing that happened that she should be told about.
@@ -13,11 +15,14 @@ pub type News =
   | arrived
   | closed(road: Size, diverted: Int)
   | reopened(road: Size)
+  | moved(from: Size, to: Size, diverted: Int)
   | asked(driver: Size)
   | nobody_to_ask
   | tip
   | needs_a_road
   | no_cones_left
+  | no_cone_out
+  | already_closed
   | would_cut_off(Journey)
   | went_back
 
@@ -77,7 +82,7 @@ pub type Game {
   // No trial is ever lost, or replaced by one that's no better.
   claim every method { @logbook.keeps_the_best_of(old @logbook) }
   // Nothing else that she does takes any time, or moves a car or a cone.
-  claim every pub method except [walk, pass_time, use_cone, start_over, go_back] {
+  claim every pub method except [walk, pass_time, use_cone, move_cone, start_over, go_back] {
     @traffic == old @traffic
   }
   // What she was last told is dropped before it can turn false.
@@ -151,7 +156,12 @@ pub fn Game.pass_time(edit self) {
   claim old @is_settled or @traffic.unrest() < (old @traffic).unrest()
 
   // A refusal was about where she and the cars were, and either may move.
-  if @news is :nobody_to_ask | :needs_a_road | :no_cones_left | :would_cut_off(_) {
+  if @news is :nobody_to_ask
+      | :needs_a_road
+      | :no_cones_left
+      | :no_cone_out
+      | :already_closed
+      | :would_cut_off(_) {
     @news = :nothing
   }
 
@@ -276,6 +286,13 @@ pub fn Game.use_cone(edit self) {
     set_down(edit traffic, road)
   }
 
+  @change_cones(traffic)
+}
+
+// A change of cones is judged against the total when the traffic was last settled.
+fn Game.change_cones(edit self, take traffic: Traffic) {
+  proved require traffic.has_same_town_as(@traffic)
+
   if @is_settled and traffic.closed != @traffic.closed {
     @baseline_seconds = @traffic.total_seconds()
   }
@@ -324,14 +341,76 @@ spec fn tells_what_happened(news: News, her_road: Size, before: Traffic, after: 
   }
 }
 
+// Moves her latest cone to the road that she's on.
+pub fn Game.move_cone(edit self) {
+  claim tells_of_the_move(@news, (old self).road(), old @traffic, @traffic)
+
+  // As many cones are out as before, and all but the latest are where they were.
+  claim @traffic.closed.size == (old @traffic).closed.size
+  claim every i in 0..@traffic.closed.size - 1 { @traffic.closed[i] == (old @traffic).closed[i] }
+
+  // No trial comes from the moment when the cone is in her hand.
+  claim every trial in @logbook.trials {
+    (old @logbook).trials.has(trial) or trial.traffic == @traffic
+  }
+
+  // A refusal changes nothing but what she's told.
+  claim @news is :moved(_, _, _) or identical(self, Game { ..old self, news: @news })
+
+  var traffic = @traffic
+  @news = move_latest(edit traffic, @road())
+  if @news is :moved(_, _, _) { @change_cones(traffic) }
+}
+
+fn move_latest(edit traffic: Traffic, her_road: Size?) -> News {
+  claim tells_of_the_move(result, her_road, old traffic, traffic)
+
+  latest = traffic.closed.last() else return :no_cone_out
+  road = her_road else return :needs_a_road
+  if traffic.closed.has(road) { return :already_closed }
+
+  diverted = traffic.cars_on(road)
+  traffic.move_cone(road) catch e {
+    return match e {
+      NoConesLeft(_) => panic("moving a cone needs no spare one")
+      CutOff(cut_off) => :would_cut_off(cut_off.journey)
+    }
+  }
+
+  :moved(latest, road, diverted)
+}
+
+// This news is true of moving her latest cone to where she is.
+spec fn tells_of_the_move(news: News, her_road: Size?, before: Traffic, after: Traffic) -> Bool {
+  if before.closed.is_empty() { return news is :no_cone_out and after == before }
+  road = her_road else return news is :needs_a_road and after == before
+  if before.closed.has(road) { return news is :already_closed and after == before }
+
+  closed = with_latest_moved(before.closed, road)
+  match news {
+    :moved(from, to, diverted) => from == before.closed.last()
+      and to == road
+      and after.closed == closed
+      and diverted == before.drivers.count(driver => driver.route.roads.has(road))
+      and after.snapshot().has_diverted(road, before.drivers)
+    :would_cut_off(journey) => after == before
+      and before.drivers.any(driver => driver.journey == journey)
+      and has_no_route(before.roads, closed, journey)
+    else => false
+  }
+}
+
 // The news is true of the town as it is now, and not just as it was when she was told.
 spec fn Game.is_news_true(self) -> Bool {
   match @news {
     :closed(road, _) => @traffic.closed.has(road)
     :reopened(road) => not @traffic.closed.has(road)
+    :moved(from, to, _) => not @traffic.closed.has(from) and @traffic.closed.has(to)
     :nobody_to_ask => every driver in @traffic.drivers { not @can_see(driver) }
     :needs_a_road => @road() is none
     :no_cones_left => @traffic.closed.size == 6
+    :no_cone_out => @traffic.closed.is_empty()
+    :already_closed => @road() is some(road) and @traffic.closed.has(road)
     :would_cut_off(journey) =>
       @road() is some(road) and has_no_route(@traffic.roads, @traffic.closed + [road], journey)
     :went_back =>

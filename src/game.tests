@@ -1,5 +1,6 @@
 import random
 import ./names
+import ./playing { road_named }
 
 // Little Wending. She starts at a, and the shortcut joins f and j.
 //
@@ -19,6 +20,12 @@ fn Game.stand_on(edit self, index: Size) {
 fn Game.use_cone_on(edit self, road: Size) {
   @stand_on(road)
   @use_cone()
+}
+
+fn Game.move_cone_to(edit self, road: Size) {
+  @stand_on(road)
+  @count_cars()
+  @move_cone()
 }
 
 test "a cone closes her road, and she can pick it up again" {
@@ -80,9 +87,13 @@ test "a count goes stale when drivers change route, and is kept as she took it" 
   expect game.notebook[shortcut] == Count { cars: 0 }
 }
 
-// Takes a step in one of the four directions, or else uses a cone.
+// Takes a step in one of the four directions, or else uses or moves a cone.
 fn Game.act(edit self, choice: u8) {
-  if Direction.all.get(choice % 5) is some(direction) { @walk(direction) } else { @use_cone() }
+  match choice % 6 {
+    4 => @use_cone()
+    5 => @move_cone()
+    else => @walk(Direction.all[choice % 6])
+  }
 }
 
 test "a fresh count is always right, and so is the word that traffic has settled" (
@@ -279,10 +290,11 @@ test "the logbook matches one that's worked out from the town's whole history" (
   // She keeps to a few roads, so that the same sets come round again.
   roads = game.town.closures + List.filled_by(2, _ => Size(rng.below(game.traffic.roads.size)))
   for _ in 0..20 {
-    match rng.below(8) {
+    match rng.below(10) {
       0 => game.start_over()
       1 => game.pass_time()
       2..=3 => game.wait()
+      4..=5 => game.move_cone_to(roads[rng.below(roads.size)])
       else => game.use_cone_on(roads[rng.below(roads.size)])
     }
 
@@ -320,17 +332,89 @@ test "going back makes her counts stale only if some driver's route is different
   expect game.notebook[out_of_sight] == Count { cars: 0, is_fresh: false }
 }
 
+// Expects the move to be refused with nothing changed, and the refusal to go once time passes.
+fn Game.check_move_refused(edit self, reason: News) {
+  before = self
+  @move_cone()
+  expect self == Game { ..before, news: reason }
+  @pass_time()
+  expect @news is :nothing
+}
+
+test "a move needs a cone out, then a road, then an open one that nobody depends on" {
+  var game = first_town()
+  game.check_move_refused(:no_cone_out)
+  game.stand_on(0)
+  game.check_move_refused(:no_cone_out)
+
+  shortcut = game.town.closures[0]
+  for road in [0, shortcut] { game.use_cone_on(road) }
+  game.spot = walk.spot_of(0)
+  game.check_move_refused(:needs_a_road)
+  game.stand_on(each(0, shortcut))
+  game.check_move_refused(:already_closed)
+  game.stand_on(1)
+  game.check_move_refused(:would_cut_off(game.town.commutes[0]))
+}
+
+test "a move enters no trial on the way, where picking the cone up would" {
+  var game = Game(town.load(2))
+  game.use_cone_on(road_named(game, "Ferry Alley"))
+  for _ in 0..7 { game.pass_time() }
+  game.try_cones(["Hatter Street"])
+
+  var lifted = copy game
+  lifted.use_cone()
+  game.move_cone_to(road_named(game, "Rope Street"))
+  best = total_of(28, 40, 14)
+  expect lifted.listing() == [(best, 1), (best, 2)] and game.listing() == [(best, 2), (best, 2)]
+}
+
+test "a move takes the cone that was most recently placed, of those still out" (seed: u32) {
+  var rng = random.new(seed)
+  var game = Game(town.load(rng.between(1, 4)))
+
+  // When each road got its cone, or 0 if it has none.
+  var placed_at = List.filled(game.traffic.roads.size, 0)
+  for now in 1..=30 {
+    road = rng.below(placed_at.size)
+    if rng.below(2) == 0 { game.use_cone_on(road) } else { game.move_cone_to(road) }
+    if game.news is :moved(from, _, _) {
+      expect from == placed_at.find_max_by(time => time)
+      placed_at[from] = 0
+    }
+
+    if game.news is :moved(_, _, _) | :closed(_, _) { placed_at[road] = now }
+    if game.news is :reopened(_) { placed_at[road] = 0 }
+    for other, time in placed_at { expect game.traffic.closed.has(other) == (time > 0) }
+  }
+}
+
+test "after going back, the latest cone is the one that was latest in the trial's traffic" {
+  var game = Game(town.load(2))
+  game.try_cones(["Malt Avenue", "Ferry Alley"])
+  game.start_over()
+
+  // The same roads in the other order are no better, so the first traffic stays in the logbook.
+  game.try_cones(["Ferry Alley", "Malt Avenue"])
+  game.go_back(1)
+  game.move_cone_to(road_named(game, "Rope Street"))
+  expect game.traffic.closed.map(road => names.road(game.town, road))
+    == ["Malt Avenue", "Rope Street"]
+}
+
 test "whatever she has done, the game resumes as it was, apart from her last message" (seed: u32) {
   set_time_limit(120s)
   var rng = random.new(seed)
   var game = Game(town.load(rng.between(1, 8)))
   for _ in 0..12 {
-    match rng.below(10) {
+    match rng.below(12) {
       0 => game.start_over()
       1 => game.take_tip()
       2 => game.wait()
       3 => if game.logbook.trials.size > 0 { game.go_back(rng.below(game.logbook.trials.size)) }
       4..=6 => game.use_cone_on(rng.below(game.traffic.roads.size))
+      7..=8 => game.move_cone_to(rng.below(game.traffic.roads.size))
       else => game.walk(Direction.all[rng.below(4)])
     }
 

@@ -32,11 +32,18 @@ pub fn news(game: Game) -> Text {
     }
     :reopened(road) =>
       "You pick up the cone. {names.road(town, road)} is open again.\n{outlook(game)}"
+    :moved(from, to, diverted) => {
+      roads = "from {names.road(town, from)} to {names.road(town, to)}"
+      cars = diverted.with_noun("car", "cars")
+      "You move a cone {roads}, and turn back {cars}.\n{outlook(game)}"
+    }
     :asked(driver) => answer(game, driver)
     :nobody_to_ask => "There are no cars here, and nobody to ask."
     :tip => tip(game)
     :needs_a_road => "This is a junction. Step onto a road first."
     :no_cones_left => "All six cones are out. Go back and pick one up."
+    :no_cone_out => "No cone is out in this town, so there's none to move."
+    :already_closed => "This road is already closed."
     :would_cut_off(journey) => "You can't close this one. There'd be no way {trip(town, journey)}."
     :went_back => {
       total = names.exact_hours(game.traffic.total_seconds())
