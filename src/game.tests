@@ -1,6 +1,7 @@
 import random
 import ./names
 import ./playing { road_named }
+import ./words
 
 // Little Wending. She starts at a, and the shortcut joins f and j.
 //
@@ -387,6 +388,16 @@ test "a move takes the cone that was most recently placed, of those still out" (
     if game.news is :moved(_, _, _) | :closed(_, _) { placed_at[road] = now }
     if game.news is :reopened(_) { placed_at[road] = 0 }
     for other, time in placed_at { expect game.traffic.closed.has(other) == (time > 0) }
+  }
+}
+
+test "between any two roads, the report of a move leaves a line free for the verdict" {
+  var game = Game(town.load(each(1..=8)))
+  for from in 0..game.traffic.roads.size {
+    for to in 0..game.traffic.roads.size {
+      game.news = :moved(from, to, game.traffic.drivers.size)
+      expect words.news(game).lines()[0].char_count() <= 78
+    }
   }
 }
 

@@ -16,6 +16,7 @@ const keys: List<(Text, Text)> = [
   ("arrows, hjkl", "walk, counting the cars that you pass"),
   ("a", "ask a driver his route; again for another, Esc to hide it"),
   ("space", "set a cone down on your road, or pick it up"),
+  ("m", "move your latest cone to your road, from wherever it is"),
   (". and w", "stand for one step, or wait until the traffic settles"),
   ("t", "ring the county surveyor for a tip"),
   ("b", "read your logbook of trials, and go back to one"),
@@ -32,7 +33,7 @@ pub fn draw(size: (Int, Int)) -> Frame {
     frame.put(18, 11 + row, meaning, palette.plain)
   }
 
-  frame.put(4, 20, "@", palette.worker)
+  frame.put(4, 21, "@", palette.worker)
   frame.append(" you   ", palette.plain)
   frame.append("⌂", palette.home)
   frame.append(" homes   ", palette.plain)
@@ -40,7 +41,7 @@ pub fn draw(size: (Int, Int)) -> Frame {
   frame.append(" work   ▸ cars   42 your count   42? an old count", palette.plain)
   frame.put(
     4,
-    21,
+    22,
     "A road takes its own time, plus a little for each car. Red ones are jammed.",
     palette.plain,
   )

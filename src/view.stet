@@ -98,6 +98,7 @@ fn handle_keys(edit app: App) {
   if ui.is_pressed(:char('n')) { app.travel(1) }
   if ui.is_pressed(:char('p')) { app.travel(-1) }
   if ui.is_pressed(:char(' ')) { app.game.use_cone() }
+  if ui.is_pressed(:char('m')) { app.game.move_cone() }
 }
 
 fn put_centered(edit frame: Frame, screen: Frame) {

@@ -204,7 +204,7 @@ test "in every town, the first tip is borne out by trying each of the surveyor's
 test "whatever she does, she's on the map and the news fits its two lines" (seed: u32) {
   var rng = random.new(seed)
   var screen = Screen(rng.between(1, blueprints.size))
-  keys = ["hhh", "jjj", "kkk", "lll", "h", "j", " ", " ", "a", "a", "t", "w", "."]
+  keys = ["hhh", "jjj", "kkk", "lll", "h", "j", " ", " ", "m", "a", "a", "t", "w", "."]
   for _ in 0..15 {
     expect screen.press(keys[rng.below(keys.size)]).count("@") == 1
     expect tui.wrap([Run { text: words.news(screen.app.game) }], columns - 2).size <= 2
@@ -474,9 +474,25 @@ test "cones moved in shifting traffic are judged against the total when it was l
 // Walks to each of these roads and uses a cone there, with a wait after each.
 fn Screen.try_cones(edit self, road_names: [Str]) {
   for name in road_names {
-    _ = @press("{keys_to(@app.game, road_named(@app.game, name))} ")
-    while not @app.game.is_settled { _ = @press(".") }
+    _ = @press_on(name, " ")
+    _ = @settle()
   }
+}
+
+// Walks to this road, and types the keys there.
+fn Screen.press_on(edit self, road_name: Str, keys: Str) -> Text {
+  @press("{keys_to(@app.game, road_named(@app.game, road_name))}{keys}")
+}
+
+// Stands until the traffic has settled, and returns how many steps that took.
+fn Screen.settle(edit self) -> Int {
+  var steps = 0
+  while not @app.game.is_settled {
+    _ = @press(".")
+    steps += 1
+  }
+
+  steps
 }
 
 // Reads the logbook's list off the screen.
@@ -602,7 +618,7 @@ test "no time passes in the logbook, other keys do nothing, and closing it chang
   _ = screen.press("{to_shortcut}  {each("w", "t")}")
   before = screen.app.game
   opened = screen.press("b")
-  expect screen.press("hl\x1b[C\x1b[D .watrnp?x\t") == opened and screen.watch() == opened
+  expect screen.press("hl\x1b[C\x1b[D .wamtrnp?x\t") == opened and screen.watch() == opened
   expect screen.press(each("b", "\x1b")).contains("Shifting") and screen.app.game == before
 
   _ = screen.press("bq")
@@ -676,4 +692,120 @@ test "the warning of a failed save is on every page, and hides nothing" {
   (start, some(rest)) =
     screen.press("").cut_text("The game couldn't be saved") else panic("no warning")
   expect "{start}{rest}".words().list() == before.words().list()
+}
+
+fn Screen.closed_roads(self) -> List<Text> {
+  @app.game.traffic.closed.map(road => names.road(@app.game.town, road))
+}
+
+fn Screen.settled_total(edit self) -> Text {
+  _ = @settle()
+  names.exact_hours(@app.game.traffic.total_seconds())
+}
+
+test "m is on the help page, and crowds nothing out" {
+  expect screen_after("?").contains(
+    each(
+      "m             move your latest cone",
+      "show this page, or quit",
+      "@ you",
+      "are jammed.",
+      "Press Enter",
+    )
+  )
+}
+
+test "m moves her cone from where she stands, and she's told of both roads" {
+  var screen = Screen()
+  screen.try_cones(["Baker Alley"])
+  text = screen.press_on("Jubilee Alley", "m")
+  expect text.contains("You move a cone from Baker Alley to Jubilee Alley, and turn back 50 cars.")
+  expect text.contains("Settled           ★★★") and text.contains("▲ ▲ ▲ ▲ ▲ ·")
+
+  listing = screen.press("b")
+  expect trials_listed(listing) == ["> 30:34:31 1 cone", "39:20:44 1 cone"]
+  expect listing.contains("Closed: Jubilee Alley.")
+  expect screen.press("j").contains("Closed: Baker Alley.")
+  _ = screen.press("b")
+  expect screen.press_on("Baker Alley", "").contains("Baker Alley has 30 cars")
+}
+
+test "after m, the stars and the verdict wait for the traffic to settle" {
+  var screen = Screen()
+  screen.try_cones(["Abbey Lane"])
+  text = screen.press_on("Jubilee Alley", "m")
+  expect text.contains("turn back 5 cars.") and text.contains("Now           38h 36m")
+  expect text.contains("Shifting…         ☆☆☆") and not text.contains("has settled")
+  expect screen.settle() == 7
+  expect screen.press("").contains(each("Now           30h 34m", "has settled, 9h 54m better."))
+}
+
+test "m enters no trial for the cones that stay behind" {
+  var screen = Screen(2)
+  _ = screen.press_on("Ferry Alley", " ")
+  expect keys_to(screen.app.game, road_named(screen.app.game, "Hatter Street")).size == 7
+  screen.try_cones(["Hatter Street"])
+  _ = screen.press_on("Rope Street", "m")
+  _ = screen.settle()
+  expect screen.press("").contains("much as it was. On target! Press n for the next town.")
+
+  listing = screen.press("b")
+  expect trials_listed(listing) == ["> 28:40:14 2 cones", "28:40:14 2 cones"]
+  expect listing.contains("Closed: Ferry Alley, Hatter Street.")
+  expect screen.press("j").contains("Closed: Ferry Alley, Rope Street.")
+}
+
+test "m takes the latest of the cones still out, and then the one that it has just moved" {
+  var screen = Screen(4)
+  screen.try_cones(["Drovers Alley", "Hop Avenue", "Bell Avenue", "Bell Avenue"])
+  expect screen.press_on("Quarry Street", "m").contains("from Hop Avenue to Quarry Street")
+  expect screen.settled_total() == "27:21:56"
+  expect screen.closed_roads() == ["Drovers Alley", "Quarry Street"]
+
+  expect screen.press_on("Eel Lane", "m")
+    .contains("from Quarry Street to Eel Lane, and turn back 12 cars.")
+  expect screen.settled_total() == "24:58:01"
+  expect screen.closed_roads() == ["Drovers Alley", "Eel Lane"]
+}
+
+test "with all six cones out, Space is refused and suggests m, which works" {
+  set_time_limit(120s)
+  var screen = Screen(8)
+  screen.try_cones([
+    "Nettle Alley", "Union Lane", "Cooper Alley", "Eel Alley", "Salt Lane", "Drovers Lane",
+  ])
+  expect screen.settled_total() == "25:30:00"
+  expect screen.press_on("Lark Street", " ")
+    .contains("All six cones are out. Go back and pick one up, or press m to move the latest.")
+
+  text = screen.press("m")
+  expect text.contains("from Drovers Lane to Lark Street")
+    and text.contains("Cones     · · · · · ·")
+  expect screen.settle() == 1 and screen.settled_total() == "25:32:27"
+}
+
+test "m says why it's refused, and does nothing in the logbook or on the help page" {
+  var screen = Screen()
+  expect screen.press("m").contains("No cone is out")
+  screen.try_cones(["Baker Alley"])
+  expect screen.press("m").contains("This road is already closed.")
+  expect screen.press("km").contains("Step onto a road first.")
+
+  expect screen.press_on("Abbey Lane", "").contains("Abbey Lane has")
+  before = screen.app.game
+  for key in ["b", "?"] {
+    page = screen.press(key)
+    expect screen.press("m") == page
+    text = screen.press(key)
+    expect text.contains("Now           39h 20m") and text.contains("Settled")
+  }
+
+  expect screen.app.game == before and screen.closed_roads() == ["Baker Alley"]
+}
+
+test "m is refused where it would cut someone off, and the cone stays the latest" {
+  var screen = Screen()
+  screen.try_cones(["Abbey Lane", "Jubilee Alley"])
+  expect screen.press_on("Baker Alley", "m").contains("no way from the Elms to the Mill")
+  expect screen.closed_roads() == ["Abbey Lane", "Jubilee Alley"]
 }

@@ -41,7 +41,8 @@ pub fn news(game: Game) -> Text {
     :nobody_to_ask => "There are no cars here, and nobody to ask."
     :tip => tip(game)
     :needs_a_road => "This is a junction. Step onto a road first."
-    :no_cones_left => "All six cones are out. Go back and pick one up."
+    :no_cones_left =>
+      "All six cones are out. Go back and pick one up, or press m to move the latest."
     :no_cone_out => "No cone is out in this town, so there's none to move."
     :already_closed => "This road is already closed."
     :would_cut_off(journey) => "You can't close this one. There'd be no way {trip(town, journey)}."
