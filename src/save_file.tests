@@ -46,6 +46,11 @@ fn start(arguments: Str, in_town: Int) -> HostProcess {
   process
 }
 
+fn wait_until_settled(process: HostProcess) {
+  process.type_text("w")
+  expect becomes_true(20s, () => screen_of(process).contains("Settled"))
+}
+
 fn quit(process: HostProcess) -> Int? {
   process.type_text("q")
   process.wait_for_exit(5s)
@@ -157,11 +162,33 @@ test "a trial is saved when it's gained or bettered, even in a wait, and nothing
     expect game.stars == 0 and names.exact_hours(game.logbook.trials[0].seconds) == "29:47:09"
     for keys in ["{keys_to(game, road_named(game, "Drovers Alley"))} ", " "] {
       press(process, keys, "Shifting")
-      process.type_text("w")
-      expect becomes_true(20s, () => screen_of(process).contains("Settled"))
+      wait_until_settled(process)
     }
 
     expect names.exact_hours(saved_game().logbook.trials[0].seconds) == "29:20:49"
+  })
+}
+
+test "in the next run, m takes the cone that was latest in the trial she goes back to"
+    with scenarios {
+  set_time_limit(120s)
+  at_home(() => {
+    first = start("4", 4)
+    press(first, keys_to_cone(4, "Eel Lane"), "You close Eel Lane")
+    game = saved_game()
+    press(first, "{keys_to(game, road_named(game, "Quarry Street"))} ", "You close Quarry Street")
+    wait_until_settled(first)
+    press(first, "r", "Since the new shortcut")
+    expect quit(first) == 0
+
+    second = start("", 4)
+    press(second, "bj", "Closed: Eel Lane, Quarry Street.")
+    press(second, "\r", "You have gone back")
+    to_alley = keys_to(saved_game(), road_named(game, "Drovers Alley"))
+    press(second, "{to_alley}m", "from Quarry Street to Drovers Alley, and turn back 20 cars.")
+    press(second, "", "Now           26h 24m")
+    wait_until_settled(second)
+    expect names.exact_hours(saved_game().traffic.total_seconds()) == "24:58:01"
   })
 }
 
