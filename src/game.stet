@@ -178,6 +178,7 @@ fn Game.set_traffic(edit self, take traffic: Traffic) {
   // The logbook only changes when a car or a cone has moved, and that's new or better.
   claim if traffic.snapshot() == (old @traffic).snapshot() { @logbook == old @logbook }
   claim if (old @logbook).has_trial_as_good_as(traffic) { @logbook == old @logbook }
+  claim @logbook.gains_at_most(traffic, old @logbook)
 
   // What she can see is always freshly counted.
   claim every road in @spot.roads_in_sight(@traffic.roads) {
@@ -292,6 +293,7 @@ pub fn Game.use_cone(edit self) {
 // A change of cones is judged against the total when the traffic was last settled.
 fn Game.change_cones(edit self, take traffic: Traffic) {
   proved require traffic.has_same_town_as(@traffic)
+  claim @traffic == traffic and @logbook.gains_at_most(traffic, old @logbook)
 
   if @is_settled and traffic.closed != @traffic.closed {
     @baseline_seconds = @traffic.total_seconds()
@@ -350,9 +352,7 @@ pub fn Game.move_cone(edit self) {
   claim every i in 0..@traffic.closed.size - 1 { @traffic.closed[i] == (old @traffic).closed[i] }
 
   // No trial comes from the moment when the cone is in her hand.
-  claim every trial in @logbook.trials {
-    (old @logbook).trials.has(trial) or trial.traffic == @traffic
-  }
+  claim @logbook.gains_at_most(@traffic, old @logbook)
 
   // A refusal changes nothing but what she's told.
   claim @news is :moved(_, _, _) or identical(self, Game { ..old self, news: @news })

@@ -127,6 +127,11 @@ pub spec fn Logbook.keeps_the_best_of(self, before: Logbook) -> Bool {
   }
 }
 
+// Any trial that's new or has been replaced is this traffic.
+pub spec fn Logbook.gains_at_most(self, traffic: Traffic, before: Logbook) -> Bool {
+  every i, trial in @trials { before.trials.get(i) == trial or trial.traffic == traffic }
+}
+
 // Every trial was in the town that opened like this.
 pub spec fn Logbook.is_about(self, opening: Traffic) -> Bool {
   every trial in @trials { trial.traffic.has_same_town_as(opening) }
