@@ -1,4 +1,5 @@
-// Resumes the built program with 1,000 trials in the largest town, and reads through them all.
+// Resumes the built program with 1,000 trials in the largest town, reads through them all, and
+// moves a cone to make one more.
 import io
 import random
 import /src/app { App }
@@ -45,5 +46,12 @@ fn main() {
     if per_key > 30ms { panic("each key took {per_key}") }
     terminal.add("\r".bytes)
     wait_for(terminal, edit screen, "your trial of {names.exact_hours(ranked[999].seconds)}")
+
+    terminal.add("lm".bytes)
+    wait_for(terminal, edit screen, "You move a cone")
+    terminal.add("w".bytes)
+    wait_for(terminal, edit screen, "The traffic has settled")
+    terminal.add("b".bytes)
+    wait_for(terminal, edit screen, "Logbook  1 of 1001")
   })
 }
