@@ -9,3 +9,6 @@ limits src/main.stet
 
 limits test/long_logbook.stet
   only test/long_logbook may use files
+
+limits test/frozen_terminal.stet
+  only test/frozen_terminal may use files

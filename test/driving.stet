@@ -13,8 +13,8 @@ pub fn wait_for(terminal: net.Conn, edit screen: tui.Pane, text: Str) {
   }
 }
 
-// Starts the program, lets `player` type into it, and then quits.
-pub fn play<E>(player: fn(net.Conn, edit tui.Pane) fails E) {
+// Starts the program, and leaves it to `player` to end it.
+pub fn start<E>(player: fn(exec.Child, net.Conn, edit tui.Pane) fails E) {
   program = settings.program("PROGRAM") else panic("PROGRAM isn't set")
   options = exec.Start {
     input: :terminal,
@@ -30,10 +30,17 @@ pub fn play<E>(player: fn(net.Conn, edit tui.Pane) fails E) {
   :started(child) = exec.start(program, options) else panic("it didn't start")
   terminal = Exec.stream(child, :input) else panic("it has no terminal")
   var screen = tui.Pane.new(80, 24, 0)
-  player(terminal, edit screen)
-  terminal.add("q".bytes)
+  player(child, terminal, edit screen)
+}
 
-  // Read to the end, since it can't end while the terminal's buffer is full.
-  while tasks.limit_waits(10s, () => terminal.next()) is not none {}
-  if not exec.wait_for_end(child) is :exited(0) { panic("it didn't end cleanly") }
+// Starts the program, lets `player` type into it, and then quits.
+pub fn play<E>(player: fn(net.Conn, edit tui.Pane) fails E) {
+  start((child, terminal, edit screen) => {
+    player(terminal, edit screen)
+    terminal.add("q".bytes)
+
+    // Read to the end, since it can't end while the terminal's buffer is full.
+    while tasks.limit_waits(10s, () => terminal.next()) is not none {}
+    if not exec.wait_for_end(child) is :exited(0) { panic("it didn't end cleanly") }
+  })
 }
