@@ -21,6 +21,7 @@ None.
 15. `m` never changes how many cones are out, and never moves any but the latest. That's the one most recently set down or moved, of those still out in this town. After going back, it's the one that was latest when that trial's traffic was entered.
 16. No star or trial comes from the moment between lifting a cone with `m` and setting it down.
 17. Saves from earlier versions still resume, with nothing lost.
+18. If the file can be saved to, ending the game by SIGTERM or SIGHUP loses nothing that she has been shown, whether or not the terminal is taking output.
 
 ## Other rules
 - Roads run both ways, and cars in either direction count toward one time.
@@ -40,4 +41,5 @@ None.
 - If the save's folder is missing or read-only, the game plays on, and says so when a save fails. If another game writes the file before this one can, this one never saves over it.
 - The warning that a save failed stays on every page until one succeeds.
 - If the last save fails after Ctrl-C or a signal, the game still ends as it would have, with 130 or by that signal.
+- Keys that are typed once the terminal has frozen may never be acted on.
 - With neither `--save` nor HOME, the game says so and exits with 1.

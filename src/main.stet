@@ -8,6 +8,7 @@ import settings
 import terminal
 import extra/term_ui as ui
 import ./app { App }
+import ./display { Display }
 import ./save_file { SaveFile }
 import ./town { TownNumber }
 import ./view
@@ -28,29 +29,53 @@ data Outcome { ending: ui.Ending, is_saved: Bool }
 
 // Takes over the terminal, runs the view until it ends, saves, and then puts the terminal back.
 fn run_on_screen(edit app: App, file: SaveFile) -> Outcome {
-  options = ui.Options { uses_mouse: false }
-  var save_error: io.Error? = none
-  (ending, received) = terminal.full_screen(time_to_stop, screen => with ScreenIo = screen.io() {
-    ended = ui.run(edit app, options, (edit draft, edit provider) => with ui.View = edit provider {
-      show_and_save(edit draft, file)
-    })
+  var unreported: io.Error? = none
+  (outcome, received) = terminal.full_screen(time_to_stop, screen => {
+    ending = run_view(edit app, file, screen)
 
     // Signals are still being caught here, so one that comes now can't cut the save short.
-    as_cleanup(() => file.save(app)) catch e { save_error = e }
-    ended
+    as_cleanup(() => file.save(app)) catch e { unreported = e }
+    is_saved = unreported is none
+
+    // A frozen terminal can't be put back, so only a report that goes there waits until it has
+    // been.
+    if not Terminal.is_terminal(:error) and unreported.take() is some(error) {
+      report_unsaved(error)
+    }
+
+    display.finish()
+    Outcome { ending, is_saved }
   })
 
-  if save_error is some(error) { Log.line("cones: the game couldn't be saved: {error}") }
+  if unreported is some(error) { report_unsaved(error) }
 
   // If a signal stopped the program, it exits by that signal once main has returned.
   if received is some(signal) { Signals.exit_with_signal(signal) }
-  Outcome { ending, is_saved: save_error is none }
+  outcome
+}
+
+fn report_unsaved(error: io.Error) { Log.line("cones: the game couldn't be saved: {error}") }
+
+fn run_view(edit app: App, file: SaveFile, screen: terminal.Screen) -> ui.Ending {
+  options = ui.Options { uses_mouse: false }
+  with ScreenIo = screen.io(), ScreenIo = Display { screen } {
+    ui.run(edit app, options, (edit draft, edit provider) => with ui.View = edit provider {
+      show_and_save(edit draft, file)
+    })
+  }
 }
 
 fn show_and_save(edit app: App, file: SaveFile) {
+  // Suspending can hang on a frozen terminal, and then a signal would come too late to save.
+  var is_suspending = false
+  ui.intercept_keys(event => {
+    is_suspending = event is :key(:char('z'), :ctrl)
+    false
+  })
+
   before = app.tally()
   view.show(edit app)
-  if app.tally() == before { return }
+  if app.tally() == before and not is_suspending { return }
 
   app.has_save_failed = false
   file.save(app) catch _ { app.has_save_failed = true }

@@ -158,3 +158,25 @@ test "however the terminal freezes, a signal leaves the save that q would have" 
 
   expect Fs.files.get(save_in_home) == after_q
 }
+
+test "a last save that fails is reported before a frozen terminal can hold the game up"
+    with Window = FreezingWindow {}, Stdout = WindowStdout {} {
+  run_as_written()
+  Env.arguments = ["--save", "nowhere/progress"]
+  Window.freeze_after(1s, 0)
+  Signals.after(2s, :term)
+  with Terminal = WithoutStderr {} {
+    always(() => not Window.has_blocked() or not Log.lines.is_empty(), () => { _ = main() })
+  }
+
+  expect Window.has_blocked() and Log.lines.any(line => line.contains("couldn't be saved"))
+}
+
+// Standard error has been sent to a file.
+type WithoutStderr {}
+
+WithoutStderr is Terminal {
+  forward size, set_exit_sequence, redirect_output, restore_output, set_input_mode
+
+  fn is_terminal(self, of: unix.Stream) -> Bool { of is not :error }
+}

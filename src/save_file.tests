@@ -99,6 +99,18 @@ test "it saves when it's ended by Ctrl-C, SIGTERM or SIGHUP, even in the logbook
   })
 }
 
+test "Ctrl-Z saves, on every page" with scenarios {
+  (keys, page) = each(("", "Abbey Lane has"), ("b", "The logbook is empty."), ("?", "six cones"))
+  at_home(() => {
+    process = start("", 1)
+    press(process, "nl{keys}", page)
+    process.type_text("\x1a")
+    expect becomes_true(1s, () => read_file_bytes(default_file) is not none)
+    process.signal(:kill)
+    press(start("", 2), "", "Abbey Lane has")
+  })
+}
+
 fn check_refused(file: Str, reason: Str) {
   before = read_file_bytes(file)
   refused = scenarios.run_command("--save {file}")
