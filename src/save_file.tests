@@ -1,10 +1,12 @@
 // These tests run the real main on a simulated machine, where it can be killed and started again.
 import file_details
+import io
 import sim
 import unix
 import extra/tui
 import server/scenarios {
-  HostProcess, becomes_true, main_host, read_file_bytes, set_disk_fault, start_command, write_file,
+  HostProcess, becomes_true, main_host, read_file_bytes, remove_file, set_disk_fault, start_command,
+  write_file,
 }
 import ./game { Game }
 import ./main as program
@@ -314,5 +316,92 @@ test "games that began with no folder to save in don't save over each other" wit
     expect quit(first) == 0
     saved = contents_of("later/progress")
     expect quit(second) == 1 and contents_of("later/progress") == saved
+  })
+}
+
+// Cones Jubilee Alley in a new game, and quits.
+fn win_three_stars(arguments: Str) {
+  process = start(arguments, 1)
+  press(process, keys_to_cone(1, "Jubilee Alley"), "★★★")
+  expect quit(process) == 0
+}
+
+fn check_quit_leaves_changed_file(process: HostProcess) {
+  before = contents_of(default_file)
+  expect quit(process) == 1 and contents_of(default_file) == before
+  said = screen_of(process).replace("\n", "")
+  expect said.contains(default_file) and said.contains("changed outside this game")
+}
+
+test "a backup that's restored during play is left alone" with scenarios {
+  at_home(() => {
+    win_three_stars("--save backup")
+    process = start("", 1)
+    write_file(default_file, contents_of("backup"))
+    press(process, "n", "town 2 of 8")
+    check_quit_leaves_changed_file(process)
+    press(start("", 1), "", "★ 3 of 24")
+  })
+}
+
+test "a game whose lock was deleted doesn't save over the one that got in" with scenarios {
+  is_whole_folder = each(false, true)
+  at_home(() => {
+    first = start("", 1)
+    if is_whole_folder {
+      main_host().run_function(() => {
+        io.remove_tree("/home/her")
+        io.make_folders("/home/her")
+      })
+    } else {
+      remove_file("{default_file}.lock")
+    }
+
+    win_three_stars("")
+    press(first, "n", "town 2 of 8")
+    check_quit_leaves_changed_file(first)
+    press(start("", 1), "", "★ 3 of 24")
+  })
+}
+
+test "she plays on while another file is in the save's place, and it's saved to once it's back"
+    with scenarios {
+  at_home(() => {
+    process = start("", 1)
+    press(process, keys_to_cone(1, "Baker Alley"), "You close Baker Alley")
+    wait_until_settled(process)
+    (game, aside) = (saved_game(), contents_of(default_file))
+    write_file(default_file, "hello")
+    press(process, "{keys_to(game, road_named(game, "Jubilee Alley"))}m", "★★★")
+    press(process, "", "The game couldn't be saved")
+    expect scenarios.read_file(default_file) == "hello"
+
+    write_file(default_file, aside)
+    expect quit(process) == 0
+    next = start("", 1)
+    press(next, "b", "Logbook  1 of 2")
+    for shown in ["★ 3 of 24", "30:34:31", "39:20:44"] { press(next, "", shown) }
+  })
+}
+
+test "a save that's replaced by a copy of itself is saved to as usual" with scenarios {
+  at_home(() => {
+    process = start("", 1)
+    press(process, keys_to_cone(1, "Jubilee Alley"), "★★★")
+    write_file("/home/her/copy", contents_of(default_file))
+    main_host().run_function(() => io.rename("/home/her/copy", "/home/her/.woman-with-cones"))
+    press(process, "n", "town 2 of 8")
+    expect quit(process) == 0
+    press(start("", 2), "", "★ 3 of 24")
+  })
+}
+
+test "a save that's deleted during play is written again" with scenarios {
+  at_home(() => {
+    process = start("", 1)
+    press(process, keys_to_cone(1, "Jubilee Alley"), "★★★")
+    remove_file(default_file)
+    expect quit(process) == 0
+    press(start("", 1), "", "★ 3 of 24")
   })
 }
