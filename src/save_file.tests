@@ -2,6 +2,7 @@
 import file_details
 import io
 import sim
+import system { FakeDisk }
 import unix
 import extra/tui
 import server/scenarios {
@@ -404,4 +405,75 @@ test "a save that's deleted during play is written again" with scenarios {
     expect quit(process) == 0
     press(start("", 1), "", "★ 3 of 24")
   })
+}
+
+// With only three different saves, someone else's often has the same bytes as one of this game's.
+type Tips = Int where 0 <= it <= 2
+
+fn app_with(tips: Tips) -> App {
+  var app = App(1)
+  for _ in 0..tips { app.game.take_tip() }
+  app
+}
+
+fn save_with(tips: Tips) -> List<u8> { saves.encode(app_with(tips).saved()) }
+
+fn try_to_save(file: SaveFile, tips: Tips) -> io.Error? {
+  file.save(app_with(tips)) catch e { return e }
+  none
+}
+
+// A save makes fewer calls on the disk than this.
+const max_calls = 30
+
+type CallCount = Int where 0 <= it <= max_calls
+
+type Step =
+  | save(Tips)
+  | save_with_a_fault(Tips, after: CallCount)
+  | save_while_unreadable(Tips)
+  | replace(Tips)
+  | empty
+  | put_back
+  | delete
+
+test "whatever happens to the file, it's saved to just when it's missing or as the game left it" (
+  first: Tips?,
+  steps: List<Step>,
+) with Fs, Disk, FileInfo, FileControl = FakeDisk.new() {
+  run_as_written()
+  if first is some(tips) { Fs.write_file("progress", save_with(tips)) }
+  file = SaveFile.open("progress")
+
+  // What the game last read or wrote.
+  var own = first.map(save_with)
+  for step in steps {
+    before: List<u8>? = Fs.files.get("progress")
+    may_save = before is none or before == own
+    match step {
+      :save(tips) => if may_save {
+        expect try_to_save(file, tips) is none and Fs.files.get("progress") == save_with(tips)
+        own = save_with(tips)
+      } else {
+        expect try_to_save(file, tips)?.reason == :changed and Fs.files.get("progress") == before
+      }
+      :save_with_a_fault(tips, calls) => {
+        Fs.failing_calls = [calls]
+        error = try_to_save(file, tips)
+        Fs.failing_calls = []
+        if error is none or Fs.files.get("progress") != before {
+          expect may_save and Fs.files.get("progress") == save_with(tips)
+          own = save_with(tips)
+        }
+      }
+      :save_while_unreadable(tips) => {
+        Fs.read.answer_next(:failed(:denied))
+        expect try_to_save(file, tips) is not none and Fs.files.get("progress") == before
+      }
+      :replace(tips) => Fs.write_file("progress", save_with(tips))
+      :empty => Fs.write_file("progress", "")
+      :put_back => if own is some(contents) { Fs.write_file("progress", contents) }
+      :delete => io.remove("progress")
+    }
+  }
 }
