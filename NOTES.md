@@ -22,6 +22,7 @@ None.
 16. No star or trial comes from the moment between lifting a cone with `m` and setting it down.
 17. Saves from earlier versions still resume, with nothing lost.
 18. If the file can be saved to, ending the game by SIGTERM or SIGHUP loses nothing that she has been shown, whether or not the terminal is taking output.
+19. The game never overwrites what someone else has put in its save file, unless that's done in the very instant of a save, and it says so when that stops it from saving.
 
 ## Other rules
 - Roads run both ways, and cars in either direction count toward one time.
@@ -38,7 +39,8 @@ None.
 - `q` and `r` don't ask first, and keys work even while the window is too small to show the game.
 - Opening the logbook ends a wait, as any key does. Its map shows the chosen trial's cones and jams in place of her own, with no counts or tips. The terminal's Ctrl-Z and Ctrl-L still work there.
 - After going back, as after restarting, there's no verdict on the traffic until she moves a cone.
-- If the save's folder is missing or read-only, the game plays on, and says so when a save fails. If another game writes the file before this one can, this one never saves over it.
+- If the save's folder is missing or read-only, the game plays on, and says so when a save fails.
+- One of the game's own saves that failed partway is never taken for a change from outside. A folder or a pipe in the save's place is.
 - The warning that a save failed stays on every page until one succeeds.
 - If the last save fails after Ctrl-C or a signal, the game still ends as it would have, with 130 or by that signal.
 - Keys that are typed once the terminal has frozen may never be acted on.

@@ -54,7 +54,13 @@ fn run_on_screen(edit app: App, file: SaveFile) -> Outcome {
   outcome
 }
 
-fn report_unsaved(error: io.Error) { Log.line("cones: the game couldn't be saved: {error}") }
+fn report_unsaved(error: io.Error) {
+  if error.reason is :changed {
+    Log.line("cones: the game couldn't be saved: {error.path} was changed outside this game")
+  } else {
+    Log.line("cones: the game couldn't be saved: {error}")
+  }
+}
 
 fn run_view(edit app: App, file: SaveFile, screen: terminal.Screen) -> ui.Ending {
   options = ui.Options { uses_mouse: false }

@@ -477,3 +477,73 @@ test "whatever happens to the file, it's saved to just when it's missing or as t
     }
   }
 }
+
+test "a save that fails partway isn't taken for a change, even if the file can't be read just then"
+    with Fs, Disk, FileInfo, FileControl = FakeDisk.new() {
+  run_as_written()
+  file = SaveFile.open("progress")
+  if each(false, true) { file.save(app_with(0)) }
+
+  // Every call fails from this one on.
+  calls = each(0..=max_calls)
+  Fs.failing_calls = List.filled(1, calls) + List.filled(max_calls, 0)
+  error = try_to_save(file, 1)
+  Fs.failing_calls = []
+  if calls == max_calls { expect error is none }  // So no call was left out.
+
+  expect try_to_save(file, 2) is none and Fs.files.get("progress") == save_with(2)
+}
+
+test "if a save that failed did reach the file, restoring the one before it is a change"
+    with Fs, Disk, FileInfo, FileControl = FakeDisk.new() {
+  run_as_written()
+  file = SaveFile.open("progress")
+  file.save(app_with(0))
+  Fs.failing_calls = [each(0..=max_calls)]
+  _ = try_to_save(file, 1)
+  Fs.failing_calls = []
+
+  was_written = Fs.files.get("progress") == save_with(1)
+  Fs.write_file("progress", save_with(0))
+  expect try_to_save(file, 2)?.reason == if was_written { some(:changed) } else { none }
+}
+
+test "of two games that save at once without a lock between them, just one succeeds"
+    with scenarios {
+  set_time_limit(120s)
+  at_home(() => {
+    first = start("1", 1)
+    remove_file("{default_file}.lock")
+    second = start("2", 2)
+    set_disk_fault(:slow(200ms))
+    for process in [first, second] { process.type_text("q") }
+    codes = (first.wait_for_exit(60s), second.wait_for_exit(60s))
+    winner = saves.decode(contents_of(default_file)).number
+    expect codes == if winner == 1 { (0, 1) } else { (1, 0) }
+  })
+}
+
+test "a pipe or a folder in the save's place counts as a change"
+    with Fs, Disk, FileInfo, FileControl = FakeDisk.new() {
+  run_as_written()
+  file = SaveFile.open("progress")
+  if each(false, true) {
+    file_details.make_pipe("progress", 0o666)
+  } else {
+    io.make_folders("progress")
+  }
+
+  expect try_to_save(file, 0)?.reason == :changed
+}
+
+test "a new save's mode goes by her umask, and one that she makes read-only is left alone"
+    with Fs, Disk, FileInfo, FileControl = FakeDisk.new() {
+  run_as_written()
+  file = SaveFile.open("progress")
+  file.save(app_with(0))
+  expect file_details.metadata("progress", follow: true)?.mode == 0o644
+
+  file_details.chmod("progress", 0o444)
+  expect try_to_save(file, each(0, 1))?.reason == :denied
+  expect Fs.files.get("progress") == save_with(0)
+}
