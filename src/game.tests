@@ -1,6 +1,6 @@
 import random
 import ./names
-import ./playing { road_named }
+import ./playing { road_named, settle }
 import ./words
 
 // Little Wending. She starts at a, and the shortcut joins f and j.
@@ -112,16 +112,12 @@ test "a fresh count is always right, and so is the word that traffic has settled
   }
 }
 
-fn Game.wait(edit self) {
-  while not @is_settled { @pass_time() }
-}
-
 test "the tested closures give just the tested total, however long she takes between them" {
   var game = Game(town.load(each(1..=8)))
   for road in copy game.town.closures {
     for _ in 0..7 { game.pass_time() }
     game.use_cone_on(road)
-    game.wait()
+    settle(edit game)
   }
 
   expect game.traffic.total_seconds() == game.town.best_seconds and game.stars == 3
@@ -131,13 +127,13 @@ test "they earn three stars in any order, with no waiting, whatever she tried fi
   var rng = random.new(seed)
   var game = Game(town.load(rng.between(1, 8)))
   for _ in 0..rng.below(4) { game.use_cone_on(rng.below(game.traffic.roads.size)) }
-  game.wait()
+  settle(edit game)
   for road in copy game.traffic.closed { game.use_cone_on(road) }
 
   var closures = copy game.town.closures
   rng.shuffle(edit closures)
   for road in closures { game.use_cone_on(road) }
-  game.wait()
+  settle(edit game)
   expect score.stars(game.town, game.traffic.total_seconds()) == 3
 }
 
@@ -145,7 +141,7 @@ test "closing the shortcut earns a star in every town" {
   var game = Game(town.load(each(1..=8)))
   expect game.stars == 0
   game.use_cone_on(game.town.closures[0])
-  game.wait()
+  settle(edit game)
   expect game.stars >= 1
 }
 
@@ -154,10 +150,10 @@ test "stars wait for the traffic to settle, and are kept when the cone is picked
   game.use_cone_on(game.town.closures[0])
   expect not game.is_settled and game.stars == 0
   expect game.baseline_seconds == game.town.opening.total_seconds()
-  game.wait()
+  settle(edit game)
   game.use_cone()
   expect game.baseline_seconds == game.town.best_seconds
-  game.wait()
+  settle(edit game)
   expect game.stars == 3
 }
 
@@ -186,7 +182,7 @@ fn Game.asked_driver(self) -> Driver {
 test "asking again finds another route, even if the last driver has just changed his" {
   var game = Game(town.load(8))
   game.use_cone_on(1)
-  game.wait()
+  settle(edit game)
   game.use_cone()
   for _ in 0..25 { game.pass_time() }
   for _ in 0..3 { game.ask() }
@@ -208,10 +204,9 @@ test "there's nobody to ask on a closed road" {
 
 // Uses a cone on each of these roads, with a wait after each.
 fn Game.try_cones(edit self, road_names: [Str]) {
-  all_names = List.filled_by(@traffic.roads.size, road => names.road(@town, road))
   for name in road_names {
-    @use_cone_on(all_names.find_where(other => other == name) else panic("there's no {name}"))
-    @wait()
+    @use_cone_on(road_named(self, name))
+    settle(edit self)
   }
 }
 
@@ -226,7 +221,7 @@ test "a trial is entered once the traffic has settled, and only with a cone out"
   var game = Game(town.load(4))
   game.use_cone_on(game.town.closures[0])
   expect game.listing().is_empty()
-  game.wait()
+  settle(edit game)
   expect game.listing() == [(total_of(27, 22, 56), 1)]
   game.try_cones(["Drovers Alley"])
   expect game.traffic.closed.is_empty() and game.listing().size == 1
@@ -294,7 +289,7 @@ test "the logbook matches one that's worked out from the town's whole history" (
     match rng.below(10) {
       0 => game.start_over()
       1 => game.pass_time()
-      2..=3 => game.wait()
+      2..=3 => settle(edit game)
       4..=5 => game.move_cone_to(roads[rng.below(roads.size)])
       else => game.use_cone_on(roads[rng.below(roads.size)])
     }
@@ -422,7 +417,7 @@ test "whatever she has done, the game resumes as it was, apart from her last mes
     match rng.below(12) {
       0 => game.start_over()
       1 => game.take_tip()
-      2 => game.wait()
+      2 => settle(edit game)
       3 => if game.logbook.trials.size > 0 { game.go_back(rng.below(game.logbook.trials.size)) }
       4..=6 => game.use_cone_on(rng.below(game.traffic.roads.size))
       7..=8 => game.move_cone_to(rng.below(game.traffic.roads.size))

@@ -1,4 +1,5 @@
 import ./names
+import ./playing { settle }
 import ./words
 
 // She has a trial in the first town, and has gone on to the second.
@@ -6,7 +7,7 @@ fn sample() -> App {
   var app = App(1)
   app.game.walk(:east)
   app.game.use_cone()
-  while not app.game.is_settled { app.game.pass_time() }
+  settle(edit app.game)
   app.game.move_on()
   app.travel(1)
   app.game.take_tip()

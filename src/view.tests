@@ -1,36 +1,10 @@
-// A Session runs the view with no terminal.
-
 import random
 import ./drawing { Drawing }
 import ./game { Game }
-import ./playing { keys_to, letter_for, road_named }
-import ./roads { Junction, Road }
-import ./town
+import ./on_screen { Screen, screen_after, to_shortcut }
+import ./playing { keys_to, letter_for, road_named, settle, unused_road, worst_closures }
+import ./screen_reading { ShownMap, can_see, runs_across, trials_listed, words_after }
 import ./traffic { Driver, Journey }
-import ./walk { Spot }
-
-// In the first town, this walks from the Elms onto the shortcut.
-const to_shortcut = "llllljjjjjjj"
-
-type Screen { app: App, session: ui.Session }
-
-fn Screen.new(number: town.TownNumber = 1) -> Screen {
-  var app = App(number)
-  app.is_reading_help = false
-  Screen { app, session: ui.Session.new((80, 24)) }
-}
-
-// Returns the text on the screen after these keys are typed.
-fn Screen.press(edit self, keys: Str) -> Text {
-  @session.send_keys(keys)
-  frame = @session.render((edit provider) => with ui.View = edit provider { show(edit @app) })
-  frame.text()
-}
-
-fn screen_after(keys: Str) -> Text {
-  var screen = Screen()
-  screen.press(keys)
-}
 
 test "the town is drawn with its home and workplace, and her in it" {
   expect screen_after("").contains(each("Little Wending", "Elms", "Mill", "@", "■", "new shortcut"))
@@ -74,16 +48,6 @@ test "the road that she's on shows how its time comes from its count" {
 test "a count that has gone stale gets a question mark" {
   expect not screen_after(to_shortcut).contains("51?")
     and screen_after("{to_shortcut} ").contains("51?")
-}
-
-// Returns the text on the screen once the clock has run for ten seconds.
-fn Screen.watch(edit self) -> Text {
-  for _ in 0..100 {
-    @session.advance(tick)
-    _ = @press("")
-  }
-
-  @press("")
 }
 
 test "the panel shows the totals, the cones and each commute" {
@@ -170,7 +134,7 @@ test "the whole game can be won from the keyboard, by following the tips" {
   for _ in blueprints {
     _ = screen.press("ttttttt")
     for road in copy screen.app.game.tipped_roads() {
-      expect screen.press("{keys_to(screen.app.game, road)} ").contains("You close")
+      expect screen.press_at(road, " ").contains("You close")
     }
 
     _ = screen.press("w")
@@ -193,8 +157,8 @@ test "in every town, the first tip is borne out by trying each of the surveyor's
   var is_any_no_help = false
   for road in tipped {
     _ = screen.press("r")
-    expect screen.press("{keys_to(screen.app.game, road)} ").contains("You close")
-    while not screen.app.game.is_settled { screen.app.game.pass_time() }
+    expect screen.press_at(road, " ").contains("You close")
+    settle(edit screen.app.game)
     if screen.app.game.traffic.total_seconds() >= on_arrival { is_any_no_help = true }
   }
 
@@ -211,40 +175,12 @@ test "whatever she does, she's on the map and the news fits its two lines" (seed
   }
 }
 
-// She can see a road from anywhere along it, including both ends.
-fn can_see(spot: Spot, road: Road) -> Bool {
-  (from, to) = (walk.spot_of(road.from), walk.spot_of(road.to))
-  from.x <= spot.x <= to.x and from.y <= spot.y <= to.y
-}
-
-// Returns the column and the row that a junction is drawn at, going by where she's drawn.
-fn cell_of(lines: [List<Char>], her_spot: Spot, junction: Junction) -> (Int, Int) {
-  her_row = lines.find_where(line => line.has('@')) else panic("she isn't drawn")
-  her_column = lines[her_row].find('@') else panic("she's in that row")
-  spot = walk.spot_of(junction)
-  (her_column + (spot.x - her_spot.x) * 2, her_row + spot.y - her_spot.y)
-}
-
-// Reads the count beside a road off the screen.
-fn count_shown(lines: [List<Char>], her_spot: Spot, road: Road) -> Text {
-  (column, row) = cell_of(lines, her_spot, road.from)
-  (right, below) = if road.to == road.from + 1 { (4, 1) } else { (1, 2) }
-  var count = ""
-  line = lines[row + below]
-  for cell in line[min(column + right, line.size)..] {
-    if cell is not '0'..='9' | '?' { break }
-    count.push_char(cell)
-  }
-
-  count
-}
-
 // Presses a key, and compares the screen with the traffic and with `counts`, a plain notebook.
 fn Screen.press_and_check(edit self, key: Str, edit counts: List<Text>) {
   before = @app.game.traffic.drivers
   text = @press(key)
   game = @app.game
-  lines = text.lines().map(line => line.char_list())
+  map = ShownMap(text, game.spot)
   for index, road in game.traffic.roads {
     edit count = counts[index]
     if can_see(game.spot, road) {
@@ -253,7 +189,7 @@ fn Screen.press_and_check(edit self, key: Str, edit counts: List<Text>) {
       count = "{count.trim_suffix("?")}?"
     }
 
-    expect count_shown(lines, game.spot, road) == count
+    expect map.count_beside(road) == count
   }
 
   is_settled = game.traffic.is_settled()
@@ -287,38 +223,25 @@ test "the legend gives each kind of road's time" {
 
 test "a cone on a road that nobody uses changes nothing, and she's told so" {
   var screen = Screen(8)
-  traffic = screen.app.game.traffic
-  unused = List.filled_by(traffic.roads.size, road => traffic.cars_on(road)).find(0)
-    else panic("every road is used")
-  expect screen.press("{keys_to(screen.app.game, unused)} ")
+  expect screen.press_at(unused_road(screen.app.game), " ")
     .contains(each("turn back 0 cars", "settled, much as it was.", "☆☆☆"))
 }
 
 test "with all six cones out, she's told to pick one up" {
   var screen = Screen(8)
-  for road in copy screen.app.game.town.closures {
-    _ = screen.press("{keys_to(screen.app.game, road)} ")
-  }
+  for road in copy screen.app.game.town.closures { _ = screen.press_at(road, " ") }
 
-  expect screen.press("{keys_to(screen.app.game, 0)} ").contains("All six cones are out")
+  expect screen.press_at(0, " ").contains("All six cones are out")
   expect screen.press("").contains("Cones     · · · · · ·")
 }
 
 test "a commute of over 100 minutes doesn't run into the time beside it" {
   var screen = Screen(3)
-  for road in [0, 4, 10, 13, 14, 22] {
-    expect screen.press("{keys_to(screen.app.game, road)} ").contains("You close")
-  }
+  for road in [0, 4, 10, 13, 14, 22] { expect screen.press_at(road, " ").contains("You close") }
 
   row = screen.press("").lines().first_where(line => line.contains("Elms→Mill"))
     else panic("the commute is listed")
   expect row.cut_text("Elms→Mill").1?.words().count() == 2
-}
-
-// Returns the words that follow a label, to the end of its line.
-fn words_after(text: Str, label: Str) -> List<Text> {
-  rest = text.cut_text(label).1 else panic("{label} isn't shown")
-  rest.cut('\n').0.words().map(word => Text(word))
 }
 
 // Reads every figure off the panel, and compares it with the traffic.
@@ -340,26 +263,13 @@ fn check_panel(text: Str, game: Game) {
   }
 }
 
-// For each town, the cones that gave the longest journey in a search of every set of up to six.
-const worst_cones: List<Text> = [
-  "ab bf gh jk",
-  "af cd gl hi hm in",
-  "cd gl ij in kp ot",
-  "cd ci jk no op qw",
-  "ek gh ij mn ms nt",
-  "ci hn no ou pq vw",
-  "jk op ou qr qw uv",
-  "jp kq no pv qr qw",
-]
-
 test "every figure on the panel reads right in every town, from her arrival to its worst jam" {
   set_time_limit(120s)
   number = each(1..=blueprints.size)
   var screen = Screen(number)
   check_panel(screen.press(""), screen.app.game)
-  drawing = Drawing(blueprints[number - 1].drawing)
-  for letters in worst_cones[number - 1].words() {
-    text = screen.press("{keys_to(screen.app.game, drawing.road_between(letters))} ")
+  for road in worst_closures(number) {
+    text = screen.press_at(road, " ")
     expect text.contains("You close")
     check_panel(text, screen.app.game)
   }
@@ -367,15 +277,10 @@ test "every figure on the panel reads right in every town, from her arrival to i
 
 // Reads every road and place off the map, and compares it with the town.
 fn check_map(text: Str, game: Game) {
-  lines = text.lines().map(line => line.char_list())
+  map = ShownMap(text, game.spot)
   for index, road in game.traffic.roads {
-    (column, row) = cell_of(lines, game.spot, road.from)
-    (cells, line) = if road.to == road.from + 1 {
-      (copy lines[row][column + 1..column + 10], road.kind.across)
-    } else {
-      (List.filled_by(4, i => lines[row + 1 + i][column]), road.kind.down)
-    }
-
+    cells = map.cells_of(road)
+    line = if runs_across(road) { road.kind.across } else { road.kind.down }
     is_on_route =
       game.news is :asked(driver) and game.traffic.drivers[driver].route.roads.has(index)
     expect cells.all(cell => cell == line or "▸◂▾▴▲•×@".char_list().has(cell))
@@ -391,9 +296,9 @@ fn check_map(text: Str, game: Game) {
       (home, '⌂', names.home(game.town, home)),
       (work, '■', names.workplace(game.town, work)),
     ] {
-      (column, row) = cell_of(lines, game.spot, junction)
-      expect lines[row][column] == if walk.spot_of(junction) == game.spot { '@' } else { mark }
-      expect lines[row - 1][column + 1..column + 5] == name.char_list()
+      (column, row) = map.position_of(junction)
+      expect map.lines[row][column] == if walk.spot_of(junction) == game.spot { '@' } else { mark }
+      expect map.lines[row - 1][column + 1..column + 5] == name.char_list()
     }
   }
 }
@@ -412,7 +317,7 @@ test "at a junction she hears every route that passes, each with its driver's ow
   set_time_limit(120s)
   var screen = Screen(each(1..=blueprints.size))
   shortcut = screen.app.game.town.closures[0]
-  _ = screen.press(keys_to(screen.app.game, shortcut))
+  _ = screen.press_at(shortcut, "")
 
   // She's one step onto the shortcut, and goes back to its junction.
   var step_back = ""
@@ -451,63 +356,24 @@ test "a refusal names the commute that would be cut off, where there are several
   // In the third town, two roads lead to the Dock.
   var screen = Screen(3)
   drawing = Drawing(blueprints[2].drawing)
-  _ = screen.press("{keys_to(screen.app.game, drawing.road_between("mr"))} ")
-  expect screen.press("{keys_to(screen.app.game, drawing.road_between("rs"))} ")
+  _ = screen.press_at(drawing.road_between("mr"), " ")
+  expect screen.press_at(drawing.road_between("rs"), " ")
     .contains("no way from the Oaks to the Dock.")
 }
 
 test "a saving that's short of the target isn't called on target" {
   var screen = Screen(3)
-  _ = screen.press("{keys_to(screen.app.game, screen.app.game.town.closures[0])} w")
+  _ = screen.press_at(screen.app.game.town.closures[0], " w")
   text = screen.watch()
   expect text.contains("4h 47m better.") and text.contains("★☆☆") and not text.contains("On target")
 }
 
 test "cones moved in shifting traffic are judged against the total when it was last settled" {
   var screen = Screen(2)
-  _ = screen.press("{keys_to(screen.app.game, screen.app.game.town.closures[0])} ")
+  _ = screen.press_at(screen.app.game.town.closures[0], " ")
   expect screen.press("  ").contains("Shifting")
   _ = screen.press("w")
   expect screen.watch().contains("5h 14m better.")
-}
-
-// Walks to each of these roads and uses a cone there, with a wait after each.
-fn Screen.try_cones(edit self, road_names: [Str]) {
-  for name in road_names {
-    _ = @press_on(name, " ")
-    _ = @settle()
-  }
-}
-
-// Walks to this road, and types the keys there.
-fn Screen.press_on(edit self, road_name: Str, keys: Str) -> Text {
-  @press("{keys_to(@app.game, road_named(@app.game, road_name))}{keys}")
-}
-
-// Stands until the traffic has settled, and returns how many steps that took.
-fn Screen.settle(edit self) -> Int {
-  var steps = 0
-  while not @app.game.is_settled {
-    _ = @press(".")
-    steps += 1
-  }
-
-  steps
-}
-
-// Reads the logbook's list off the screen.
-fn trials_listed(text: Str) -> List<Text> {
-  var listed = List<Text>()
-  for line in text.lines()[3..19] {
-    var beside_map = ""
-    for column, cell in line.char_list() {
-      if column >= 58 { beside_map.push_char(cell) }
-    }
-
-    if not beside_map.is_blank() { listed.push(beside_map.words().list().join(" ")) }
-  }
-
-  listed
 }
 
 test "b is on the help page and in the key reminder" {
@@ -520,9 +386,7 @@ test "an empty logbook says so, and Enter closes it with nothing changed" {
   before = screen.press("")
   expect screen.press("bjk").contains("The logbook is empty.")
   expect screen.press("\r") == before
-
-  to_alley = keys_to(screen.app.game, road_named(screen.app.game, "Drovers Alley"))
-  expect screen.press("{to_alley} b").contains("The logbook is empty.")
+  expect screen.press_on("Drovers Alley", " b").contains("The logbook is empty.")
 }
 
 test "the logbook lists the trials, best first, and tells her about the chosen one" {
@@ -579,10 +443,7 @@ test "the same cones and total can leave different drivers slower, by how she go
 
 test "a trial that changes nothing is the same as on arrival, with nobody slower" {
   var screen = Screen(8)
-  traffic = screen.app.game.traffic
-  unused = List.filled_by(traffic.roads.size, road => traffic.cars_on(road)).find(0)
-    else panic("every road is used")
-  expect screen.press("{keys_to(screen.app.game, unused)} b")
+  expect screen.press_at(unused_road(screen.app.game), " b")
     .contains("☆☆☆  The same as on arrival, with no driver slower.")
 }
 
@@ -593,9 +454,9 @@ test "after going back she's where she was, and counts the trial's cars" {
   spot = walk.spot_of(elms)
   sides = screen.app.game.traffic.roads.filter(road => can_see(spot, road))
   for (keys, counts) in [("r", "3 23"), ("b\r", "9 29")] {
-    lines = screen.press(keys).lines().map(line => line.char_list())
+    map = ShownMap(screen.press(keys), spot)
     expect screen.app.game.spot == spot
-    expect sides.map(road => count_shown(lines, spot, road)).join(" ") == counts
+    expect sides.map(road => map.count_beside(road)).join(" ") == counts
   }
 
   text = screen.press("")
@@ -630,28 +491,21 @@ test "in every town, each trial's roads are named and marked, and going back clo
   number = each(1..=blueprints.size)
   var screen = Screen(number)
   visited = screen.app.game.town
-  drawing = Drawing(blueprints[number - 1].drawing)
-  for letters in worst_cones[number - 1].words() {
-    screen.try_cones([names.road(visited, drawing.road_between(letters))])
-  }
+  closures = worst_closures(number)
+  for road in closures { screen.try_cones([names.road(visited, road)]) }
 
-  for rank in 0..worst_cones[number - 1].words().count() {
+  for rank in 0..closures.size {
     text = screen.press("b{"j".repeat(rank)}")
     expect screen.press("\r").contains("Settled")
     game = screen.app.game
     total = names.exact_hours(game.traffic.total_seconds())
     expect trials_listed(text)[rank].starts_with("> {total} {game.traffic.closed.size} cone")
 
-    lines = text.lines().map(line => line.char_list())
+    map = ShownMap(text, game.spot)
     sentence = text.lines()[21..23].map(line => line.trim()).join(" ")
     for index, road in game.traffic.roads {
-      (column, row) = cell_of(lines, game.spot, road.from)
-      ends = if road.to == road.from + 1 {
-        [lines[row][column + 1], lines[row][column + 9]]
-      } else {
-        [lines[row + 1][column], lines[row + 4][column]]
-      }
-
+      cells = map.cells_of(road)
+      ends = [cells[0], cells[cells.size - 1]]
       is_closed = game.traffic.closed.has(index)
       expect ends.has('▲') == is_closed
       expect sentence.contains(names.road(visited, index)) == is_closed
@@ -699,7 +553,7 @@ fn Screen.closed_roads(self) -> List<Text> {
 }
 
 fn Screen.settled_total(edit self) -> Text {
-  _ = @settle()
+  _ = @stand_until_settled()
   names.exact_hours(@app.game.traffic.total_seconds())
 }
 
@@ -736,7 +590,7 @@ test "after m, the stars and the verdict wait for the traffic to settle" {
   text = screen.press_on("Jubilee Alley", "m")
   expect text.contains("turn back 5 cars.") and text.contains("Now           38h 36m")
   expect text.contains("Shifting…         ☆☆☆") and not text.contains("has settled")
-  expect screen.settle() == 7
+  expect screen.stand_until_settled() == 7
   expect screen.press("").contains(each("Now           30h 34m", "has settled, 9h 54m better."))
 }
 
@@ -746,7 +600,7 @@ test "m enters no trial for the cones that stay behind" {
   expect keys_to(screen.app.game, road_named(screen.app.game, "Hatter Street")).size == 7
   screen.try_cones(["Hatter Street"])
   _ = screen.press_on("Rope Street", "m")
-  _ = screen.settle()
+  _ = screen.stand_until_settled()
   expect screen.press("").contains("much as it was. On target! Press n for the next town.")
 
   listing = screen.press("b")
@@ -781,7 +635,7 @@ test "with all six cones out, Space is refused and suggests m, which works" {
   text = screen.press("m")
   expect text.contains("from Drovers Lane to Lark Street")
     and text.contains("Cones     · · · · · ·")
-  expect screen.settle() == 1 and screen.settled_total() == "25:32:27"
+  expect screen.stand_until_settled() == 1 and screen.settled_total() == "25:32:27"
 }
 
 test "m says why it's refused, and does nothing in the logbook or on the help page" {
