@@ -1,0 +1,57 @@
+// The figures beside the map, read back off the screen.
+import ./atlas { blueprints }
+import ./on_screen { Screen, screen_after, to_shortcut }
+import ./playing { worst_closures }
+import ./screen_reading { words_after }
+
+test "the panel shows the totals, the cones and each commute" {
+  expect screen_after("").contains(
+    each(
+      "On arrival    36h 31m",
+      "Now           36h 31m",
+      "Settled           ☆☆☆",
+      "▲ ▲ ▲ ▲ ▲ ▲",
+      "Elms→Mill 30:34 36:31",
+    )
+  )
+}
+
+// Reads every figure off the panel, and compares it with the traffic.
+fn check_panel(text: Str, game: Game) {
+  for (label, seconds) in [
+    ("On arrival", game.town.opening.total_seconds()),
+    ("Now", game.traffic.total_seconds()),
+    ("Target", score.target_seconds(game.town, 3)),
+  ] {
+    expect words_after(text, label).join(" ") == names.hours(seconds)
+  }
+
+  for commute in game.town.commutes {
+    drivers = List.filled_by(60, i => i).filter(i => game.traffic.drivers[i].journey == commute)
+    once = drivers.sum(i => game.town.seconds_before[i]) / drivers.size
+    now = drivers.sum(i => game.traffic.journey_seconds(i)) / drivers.size
+    label = "{names.home(game.town, commute.home)}→{names.workplace(game.town, commute.work)}"
+    expect words_after(text, label) == [names.minutes(once), names.minutes(now)]
+  }
+}
+
+test "every figure on the panel reads right in every town, from her arrival to its worst jam" {
+  set_time_limit(120s)
+  number = each(1..=blueprints.size)
+  var screen = Screen(number)
+  check_panel(screen.press(""), screen.app.game)
+  for road in worst_closures(number) {
+    text = screen.press_at(road, " ")
+    expect text.contains("You close")
+    check_panel(text, screen.app.game)
+  }
+}
+
+test "a commute of over 100 minutes doesn't run into the time beside it" {
+  var screen = Screen(3)
+  for road in [0, 4, 10, 13, 14, 22] { expect screen.press_at(road, " ").contains("You close") }
+
+  row = screen.press("").lines().first_where(line => line.contains("Elms→Mill"))
+    else panic("the commute is listed")
+  expect row.cut_text("Elms→Mill").1?.words().count() == 2
+}
