@@ -1,6 +1,5 @@
-// Types into the built program, PROGRAM, on a terminal of its own, and checks what it draws.
-//
-// Keep this to starting, a key or two and quitting. Test whole screens with a ui.Session.
+// Plays the built program in the first town and the largest, quits, and checks that a second run
+// resumes. Whole screens are tested in src/, with a ui.Session.
 import ./driving { play, wait_for }
 
 fn main() {
