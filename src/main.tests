@@ -172,6 +172,21 @@ test "a last save that fails is reported before a frozen terminal can hold the g
   expect Window.has_blocked() and Log.lines.any(line => line.contains("couldn't be saved"))
 }
 
+test "a last save that fails is reported once, wherever standard error goes" {
+  run_as_written()
+  Env.arguments = ["--save", "nowhere/progress"]
+  signal = each(SignalKind.term, SignalKind.hup)
+  Signals.after(1s, signal)
+  _ = if each(false, true) {
+    main()
+  } else {
+    with Terminal = WithoutStderr {} { main() }
+  }
+
+  expect Log.lines.count(line => line.contains("couldn't be saved")) == 1
+  expect Signals.exit_signal == signal
+}
+
 // Standard error has been sent to a file.
 type WithoutStderr {}
 

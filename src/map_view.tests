@@ -2,8 +2,8 @@
 import random
 import ./atlas { blueprints }
 import ./on_screen { Screen, screen_after, to_shortcut }
-import ./playing { keys_to }
-import ./screen_reading { ShownMap, can_see, runs_across }
+import ./playing { keys_to, road_named }
+import ./screen_reading { ShownMap, can_see, colors_of, runs_across }
 import ./traffic { Journey }
 
 test "the town is drawn with its home and workplace, and her in it" {
@@ -46,6 +46,42 @@ test "in every town, the map shows the right roads, places, cones, tips and driv
   for key in "{keys_to(screen.app.game, shortcut)}aa  ".chars {
     check_map(screen.press("{key}"), screen.app.game)
   }
+}
+
+test "a road's color goes by how much time its cars add" {
+  var screen = Screen(2)
+  game = screen.app.game
+  roads: List<(Text, Int, tui.Color)> = [
+    ("Hatter Street", 0, :numbered(244)),  // grey
+    ("Tanner Lane", 100, :green),
+    ("Union Lane", 190, :yellow),
+    ("Nettle Lane", 360, :red),
+  ]
+
+  for (name, delay, color) in roads {
+    index = road_named(game, name)
+    road = game.traffic.roads[index]
+    expect game.traffic.cars_on(index) * road.kind.seconds_per_car == delay
+    expect Set.of(colors_of(screen.render(), game.spot, road)) == Set.of([color])
+  }
+}
+
+test "a road's arrows only point the ways that its cars are going" {
+  (name, arrows) = each(
+    ("Dyers Avenue", "▸"),
+    ("Jubilee Avenue", "◂"),
+    ("Abbey Lane", "▸◂"),
+    ("Hatter Street", ""),
+  )
+  var screen = Screen(2), seen = Set<Char>()
+  game = screen.app.game
+  road = game.traffic.roads[road_named(game, name)]
+  for _ in 0..=100 {
+    seen.extend(ShownMap(screen.press(""), game.spot).cells_of(road))
+    screen.session.advance(100ms)
+  }
+
+  expect seen.intersection(Set.of("▸◂▾▴".char_list())) == Set.of(arrows.char_list())
 }
 
 test "cars move along as the clock runs, but nobody changes route until she steps" {

@@ -1,5 +1,6 @@
 // Helpers for the tests that run the view with no terminal, on a ui.Session.
 import extra/term_ui as ui
+import extra/tui { Frame }
 import ./app { App }
 import ./playing { keys_to, road_named }
 import ./town { TownNumber }
@@ -17,11 +18,14 @@ pub fn Screen.new(number: TownNumber = 1) -> Screen {
   Screen { app, session: ui.Session.new((80, 24)) }
 }
 
+pub fn Screen.render(edit self) -> Frame {
+  @session.render((edit provider) => with ui.View = edit provider { view.show(edit @app) })
+}
+
 // Returns the text on the screen after these keys are typed.
 pub fn Screen.press(edit self, keys: Str) -> Text {
   @session.send_keys(keys)
-  frame = @session.render((edit provider) => with ui.View = edit provider { view.show(edit @app) })
-  frame.text()
+  @render().text()
 }
 
 pub fn screen_after(keys: Str) -> Text {

@@ -16,6 +16,28 @@ test "the panel shows the totals, the cones and each commute" {
   )
 }
 
+fn bar(filled: Size) -> Text { "█".repeat(filled) + "░".repeat(21 - filled) }
+
+fn bar_shown(text: Str) -> Text {
+  text.char_list().filter(cell => cell is '█' | '░').map(cell => "{cell}").join("")
+}
+
+test "the progress bar is empty until the total is lower than on arrival, and full at the target" {
+  var screen = Screen()
+  expect bar_shown(screen.press("")) == bar(0)
+  screen.try_cones(["Baker Alley"])
+  worse = screen.press("")
+  expect worse.contains("Now           39h 20m") and bar_shown(worse) == bar(0)
+  expect bar_shown(screen.press("rllllljjjjjj ")) == bar(21)
+}
+
+test "the progress bar shows how much of the way to the target she has come" {
+  var screen = Screen(3)
+  screen.try_cones(["Dyers Alley"])
+  text = screen.press("")
+  expect text.contains("Now           51h 39m") and bar_shown(text) == bar(12)
+}
+
 // Reads every figure off the panel, and compares it with the traffic.
 fn check_panel(text: Str, game: Game) {
   for (label, seconds) in [

@@ -1,5 +1,6 @@
 // Helpers that read the screen as a player would. They know where things are drawn without asking
 // the code that draws them, so that one slip can't change both.
+import extra/tui { Color, Frame }
 import ./roads { Junction, Road }
 import ./walk { Spot }
 
@@ -52,6 +53,15 @@ pub fn ShownMap.count_beside(self, road: Road) -> Text {
   }
 
   count
+}
+
+// Returns the color of each of a road's cells.
+pub fn colors_of(frame: Frame, her_spot: Spot, road: Road) -> List<Color> {
+  colors = frame.runs().map(row => {
+    row.flat_map(run => List.filled(run.text.char_count(), run.style.color))
+  })
+
+  ShownMap(frame.text(), her_spot).positions_along(road).map(((column, row)) => colors[row][column])
 }
 
 // Returns the words that follow a label, to the end of its line.

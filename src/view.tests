@@ -1,6 +1,7 @@
 // The pages, the window, and the keys that have no file of tests of their own.
 import random
 import ./on_screen { Screen, screen_after, to_shortcut }
+import ./screen_reading { ShownMap }
 
 test "the game opens on its story, where keys don't reach the town" {
   var screen = Screen { ..Screen(), app: App(1) }
@@ -48,10 +49,33 @@ test "a window that's too small says so" {
   expect screen.press("").contains("at least 80 by 24")
 }
 
+test "keys work while the window is too small, and a larger one has the game in its center" {
+  var screen = Screen()
+  screen.session.resize((79, 24))
+  expect screen.press("llllljjjjjj ").contains("Make the window at least 80 by 24")
+  screen.session.resize((100, 30))
+  heading = screen.press("").lines()[3]
+  expect heading.starts_with("{" ".repeat(11)}Little Wending")
+  expect heading.trim_end().ends_with("★ 3 of 24")
+}
+
 test "arrows walk as the letters do" {
   expect screen_after("\x1b[C\x1b[C\x1b[D") == screen_after("l")
   expect screen_after("\x1b[B\x1b[B\x1b[A") == screen_after("j")
   expect screen_after("l") != screen_after("j")
+}
+
+test "a turn near a corner takes her a step toward it, if a road goes that way from there" {
+  var screen = Screen()
+  elms = screen.app.game.spot
+  expect screen.press("llj").contains("Abbey Lane has")
+  expect screen.press("j").contains("At a junction") and screen.app.game.spot == elms
+  expect screen.press("j").contains("Baker Alley has")
+
+  before = screen.press("rllllljjjjjj  ")
+  expect before.contains("Jubilee Alley is open again") and before.contains("Now           30h 34m")
+  expect screen.press("h") == before
+  expect screen.press("l").contains(each("At a junction", "Now           30h 36m"))
 }
 
 test "w waits until the traffic has settled" {
@@ -78,6 +102,14 @@ test "n and p go round the towns, and each stays as she left it" {
 test "r starts the town over, and she keeps her stars" {
   expect screen_after("{to_shortcut} r")
     .contains(each("Now           36h 31m", "▲ ▲ ▲ ▲ ▲ ▲", "★ 3 of 24"))
+}
+
+test "restarting forgets her tips" {
+  var screen = Screen(3)
+  map = ShownMap(screen.press("ttt"), screen.app.game.spot)
+  expect screen.app.game.traffic.roads.count(road => map.cells_of(road).has('×')) == 2
+  expect screen.press("r").count("×") == 0
+  expect screen.press("t").contains("I met the target with 2 cones.")
 }
 
 test "the whole game can be won from the keyboard, by following the tips" {

@@ -1,6 +1,7 @@
 // What the whole program does when the save file is bad, another game's, or changed during play.
 import file_details
 import io
+import unix
 import server/scenarios {
   HostProcess, becomes_true, main_host, read_file_bytes, remove_file, set_disk_fault, start_command,
   write_file,
@@ -142,6 +143,45 @@ test "a backup that's restored during play is left alone" with scenarios {
     press(process, "n", "town 2 of 8")
     check_quit_leaves_changed_file(process)
     press(start("", 1), "", "★ 3 of 24")
+  })
+}
+
+test "after Ctrl-C or a signal, a changed file is left alone and she's told once" with scenarios {
+  (signal, code) =
+    each((none, 130), (some(unix.SignalKind.term), 143), (some(unix.SignalKind.hup), 129))
+  at_home(() => {
+    process = start("", 1)
+    press(process, "llllljjjjjj ", "★★★")
+    write_file(default_file, "hello")
+    if signal is some(kind) { process.signal(kind) } else { process.type_text("\x03") }
+    expect process.wait_for_exit(5s) == code
+    expect process.terminal_output().count("was changed outside this game") == 1
+    expect scenarios.read_file(default_file) == "hello"
+  })
+}
+
+fn suspend_and_bring_back(process: HostProcess) {
+  process.type_text("\x1a")
+  scenarios.wait(1s)
+  process.signal(:cont)
+  scenarios.wait(1s)
+}
+
+test "Ctrl-Z leaves a changed file alone and warns her, and saves once that has gone"
+    with scenarios {
+  at_home(() => {
+    process = start("", 1)
+    press(process, "nl", "Abbey Lane has")
+    write_file(default_file, "hello")
+    suspend_and_bring_back(process)
+    press(process, "", "The game couldn't be saved")
+    expect scenarios.read_file(default_file) == "hello"
+
+    remove_file(default_file)
+    suspend_and_bring_back(process)
+    press(process, "", "Abbey Lane has")
+    expect not screen_of(process).contains("couldn't be saved")
+    expect saved_game().town.name == "Tarry Green" and saved_game().road() == 0
   })
 }
 
