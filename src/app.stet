@@ -8,7 +8,7 @@ pub type App {
   pub readonly number: TownNumber,
   pub game: Game,
   // The other towns that she has been to, each as she left it.
-  left: Map<TownNumber, Game> = Map(),
+  pub readonly left: Map<TownNumber, Game> = Map(),
   // Time is passing by itself, until the traffic settles or she does something else.
   pub is_waiting: Bool = false,
   pub is_reading_help: Bool = true,
@@ -70,22 +70,6 @@ pub fn App.choose_trial(edit self, distance: Int) {
 pub fn App.go_back(edit self) {
   chosen = @chosen_trial.take() else return
   if not @game.logbook.trials.is_empty() { @game.go_back(chosen) }
-}
-
-// A summary that changes just when a star or a trial is gained or bettered, in any town.
-pub data Tally { stars: Int, trials: Int, seconds: Int }
-
-pub fn App.tally(self) -> Tally {
-  var tally = Tally { stars: 0, trials: 0, seconds: 0 }
-  tally.add(@game)
-  for _, visit in @left { tally.add(visit) }
-  tally
-}
-
-fn Tally.add(edit self, visit: Game) {
-  @stars += visit.stars
-  @trials += visit.logbook.trials.size
-  @seconds += visit.logbook.trials.sum(trial => trial.seconds)
 }
 
 pub data SavedApp { number: TownNumber, game: SavedGame, left: Map<TownNumber, SavedGame> }
