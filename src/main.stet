@@ -10,6 +10,7 @@ import extra/term_ui as ui
 import ./app { App }
 import ./display { Display }
 import ./save_file { SaveFile }
+import ./saves
 import ./saving
 import ./town { TownNumber }
 import ./view
@@ -54,19 +55,24 @@ fn save_path(options: Options) -> Path {
     else fail settings.invalid("HOME", "it isn't set, so use --save FILE")
 }
 
+// Resumes from the save's contents, or starts a new game if there's no save yet.
+fn starting_app(saved: [u8]?, town: TownNumber?) -> App {
+  var app = if saved is some(contents) { saves.decode(contents) } else { App(town else 1) }
+  if town is some(number) { app.travel(number - app.number) }
+  app
+}
+
 pub fn main() -> u8 {
   options = cli.read<Options>("cones") catch e { return cli.report(e) }
   path = save_path(options) catch e { return io.report(1, "cones: {e}") }
-  file = SaveFile.open(path) catch e {
+  (file, contents) = SaveFile.open(path) catch e {
     if e.reason is :busy { return io.report(1, "cones: another game is using {path}") }
     return io.report(1, "cones: can't read {e}")
   }
 
-  resumed = file.resume() catch e {
+  var app = starting_app(contents, options.town) catch e {
     return io.report(1, "cones: can't resume from {path}: {e.message}")
   }
 
-  var app = resumed else App(options.town else 1)
-  if options.town is some(number) { app.travel(number - app.number) }
   play(edit app, file) catch e { io.report(1, "cones: can't use the terminal: {e}") }
 }

@@ -1,4 +1,5 @@
-// The file that her progress is kept in. One game at a time may use it.
+// The file that her progress is kept in. One game at a time may use it, and only what this game
+// itself last read from the file, or wrote there, may be saved over.
 import file_changes { Snapshot }
 import file_details
 import io
@@ -7,90 +8,96 @@ import ./saves
 
 const new_file_mode = 0o666  // less her umask
 
-pub type SaveFile {
-  path: Path,
-  // What it held when this game began, or none if it was missing.
-  first_contents: List<u8>?,
+pub type SaveFile { path: Path }
+
+// All that changes about the file. It's behind a port because the view, which saves too, runs in a
+// task of its own.
+shared port Tracker = FileState { has_lock, keep_lock, is_own, confirm, begin_write, undo_write }
+default Tracker = FileState {}
+
+type FileState {
+  // Once this game has the lock, it keeps it until the program ends.
+  lock: io.Lock? = none,
+  // What this game last read or wrote. There's more than one candidate only while it isn't known
+  // whether a write reached the file.
+  candidates: List<List<u8>> = [],
 }
 
-// This keeps the lock until the program ends. It's a port because the view, which may be the first
-// to get the lock, runs in a task of its own.
-shared port Reservation = LockHolder { is_held, hold }
-default Reservation = LockHolder {}
+fn FileState.has_lock(self) -> Bool { @lock is not none }
 
-type LockHolder { lock: io.Lock? = none }
+fn FileState.keep_lock(edit self, take lock: io.Lock) { @lock = lock }
 
-fn LockHolder.is_held(self) -> Bool { @lock is not none }
+fn FileState.is_own(self, contents: [u8]) -> Bool { @candidates.has(contents) }
 
-fn LockHolder.hold(edit self, take lock: io.Lock) { @lock = lock }
+// The file is known to hold these contents, and they're this game's.
+fn FileState.confirm(edit self, contents: [u8]) { @candidates = [contents] }
 
-// Only what this game itself last read from the file, or wrote there, may be saved over.
-shared port Ownership = OwnContents { settle_on, may_replace, begin_write, undo_write }
-default Ownership = OwnContents {}
+fn FileState.begin_write(edit self, contents: [u8]) { @candidates.push(contents) }
 
-// There's more than one candidate only while it isn't known whether a write reached the file.
-type OwnContents { candidates: List<List<u8>> = [] }
+fn FileState.undo_write(edit self) { _ = @candidates.pop() }
 
-fn OwnContents.settle_on(edit self, contents: [u8]) { @candidates = [contents] }
-
-fn OwnContents.begin_write(edit self, contents: [u8]) { @candidates.push(contents) }
-
-fn OwnContents.undo_write(edit self) { _ = @candidates.pop() }
-
-// A missing file holds nothing to lose. Finding a candidate there shows that it's the right one.
-fn OwnContents.may_replace(edit self, found: Snapshot) -> Bool {
-  contents = found.bytes else return true
-  if not @candidates.has(contents) { return false }
-  @settle_on(contents)
-  true
-}
-
-// Fails with :busy if another game is using the file.
-pub fn SaveFile.open(path: Path) -> SaveFile {
-  file = SaveFile { path, first_contents: read(path) }
+// Returns the file and what it holds, which is none if it's missing. Fails with :busy if another
+// game is using it.
+pub fn SaveFile.open(path: Path) -> (SaveFile, List<u8>?) {
+  file = SaveFile { path }
+  found = file.read()
 
   // She can still play in a folder that can't be written, and each save tries for the lock again.
-  file.reserve() catch e {
+  file.lock() catch e {
     if e.reason is :busy { fail e }
   }
 
   // Another game may have saved and quit just before this one got the lock.
-  if read(path) != file.first_contents { fail io.error(path, :busy) }
-  if file.first_contents is some(contents) { Ownership.settle_on(contents) }
-  file
+  if file.read().bytes != found.bytes { fail io.error(path, :busy) }
+  if found.bytes is some(contents) { Tracker.confirm(contents) }
+  (file, found.bytes)
 }
-
-// Returns none if there was no file yet.
-pub fn SaveFile.resume(self) -> App? { saves.decode(try @first_contents) }
 
 // Fails with :changed if the file was changed outside this game.
 pub fn SaveFile.save(self, app: App) {
-  // If a pipe has taken its place, reading that would hang.
-  if io.stat(@path) is some(stat) and stat.kind is not :file { fail io.error(@path, :changed) }
-  found = file_changes.snapshot(@path)
-  if not Ownership.may_replace(found) { fail io.error(@path, :changed) }
-  @reserve()
+  found = @confirm_unchanged()
+  @lock()
+  @write_over(found, saves.encode(app.saved()))
+}
 
-  contents = saves.encode(app.saved())
-  Ownership.begin_write(contents)
+// Returns what the file holds, or fails with :changed if that isn't this game's.
+fn SaveFile.confirm_unchanged(self) -> Snapshot {
+  // This comes before the read, which would hang if a pipe had taken the file's place.
+  if io.stat(@path) is some(stat) and stat.kind is not :file { fail io.error(@path, :changed) }
+  found = @read()
+
+  // A missing file holds nothing to lose.
+  if found.bytes is some(contents) {
+    if not Tracker.is_own(contents) { fail io.error(@path, :changed) }
+    Tracker.confirm(contents)
+  }
+
+  found
+}
+
+// Keeps other games out from now on, or fails with :busy if one has the file.
+fn SaveFile.lock(self) {
+  if Tracker.has_lock() { return }
+
+  // A save replaces the file, so the lock is on another one beside it, wherever a link leads.
+  Tracker.keep_lock(io.lock("{file_details.resolve_link(@path)}.lock", 0s))
+}
+
+fn SaveFile.write_over(self, found: Snapshot, contents: [u8]) {
+  Tracker.begin_write(contents)
   found.replace_if_unchanged(@path, contents, mode: new_file_mode) catch e {
-    // A save can fail even after the new file has taken its place.
-    left = read(@path) catch _ { fail e }
-    if left == contents { Ownership.settle_on(contents) } else { Ownership.undo_write() }
+    @recover_from_write(contents)
     fail e
   }
 
-  Ownership.settle_on(contents)
+  Tracker.confirm(contents)
 }
 
-// Keeps other games out from now on, unless one has the file.
-fn SaveFile.reserve(self) {
-  if Reservation.is_held() { return }
-
-  // A save replaces the file, so the lock is on another one beside it, wherever a link leads.
-  Reservation.hold(io.lock("{file_details.resolve_link(@path)}.lock", 0s))
+// A write can fail even after the new file has taken its place, so this looks at whether it has. If
+// the file can't be read, either may be there, and the next save finds out.
+fn SaveFile.recover_from_write(self, contents: [u8]) {
+  left = @read() catch _ { return }
+  if left.bytes == contents { Tracker.confirm(contents) } else { Tracker.undo_write() }
 }
 
-fn read(path: Path) -> List<u8>? {
-  io.read(path) catch io.Error { reason: :missing, .. } { return none }
-}
+fn SaveFile.read(self) -> Snapshot { file_changes.snapshot(@path) }

@@ -40,7 +40,7 @@ test "whatever happens to the file, it's saved to just when it's missing or as t
   set_time_limit(120s)
   run_as_written()
   if first is some(tips) { Fs.write_file("progress", save_with(tips)) }
-  file = SaveFile.open("progress")
+  (file, _) = SaveFile.open("progress")
 
   // What the game last read or wrote.
   var own = first.map(save_with)
@@ -77,7 +77,7 @@ test "whatever happens to the file, it's saved to just when it's missing or as t
 
 test "a save that fails partway isn't taken for a change, even if the file can't be read just then" {
   run_as_written()
-  file = SaveFile.open("progress")
+  (file, _) = SaveFile.open("progress")
   if each(false, true) { file.save(app_with(0)) }
 
   // Every call fails from this one on.
@@ -92,7 +92,7 @@ test "a save that fails partway isn't taken for a change, even if the file can't
 
 test "if a save that failed did reach the file, restoring the one before it is a change" {
   run_as_written()
-  file = SaveFile.open("progress")
+  (file, _) = SaveFile.open("progress")
   file.save(app_with(0))
   Fs.failing_calls = [each(0..=max_calls)]
   _ = try_to_save(file, 1)
@@ -105,7 +105,7 @@ test "if a save that failed did reach the file, restoring the one before it is a
 
 test "a pipe or a folder in the save's place counts as a change" {
   run_as_written()
-  file = SaveFile.open("progress")
+  (file, _) = SaveFile.open("progress")
   if each(false, true) {
     file_details.make_pipe("progress", 0o666)
   } else {
@@ -117,7 +117,7 @@ test "a pipe or a folder in the save's place counts as a change" {
 
 test "a new save's mode goes by her umask, and one that she makes read-only is left alone" {
   run_as_written()
-  file = SaveFile.open("progress")
+  (file, _) = SaveFile.open("progress")
   file.save(app_with(0))
   expect file_details.metadata("progress", follow: true)?.mode == 0o644
 
