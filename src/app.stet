@@ -50,7 +50,7 @@ pub fn App.total_stars(self) -> Int {
 }
 
 pub fn App.start_waiting(edit self) {
-  @game.move_on()
+  @game.dismiss_news()
   @is_waiting = true
 }
 

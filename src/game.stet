@@ -26,6 +26,14 @@ pub type News =
   | would_cut_off(Journey)
   | went_back
 
+// She couldn't do what she tried to, and nothing has changed.
+table is_refusal(news: News) -> Bool {
+  :nobody_to_ask or :needs_a_road or :no_cone_out         => true
+  :no_cones_left or :already_closed or :would_cut_off(_)  => true
+  :closed(_, _) or :reopened(_) or :moved(_, _, _)        => false
+  :nothing or :arrived or :asked(_) or :tip or :went_back => false
+}
+
 // A line of her notebook. It's fresh until any driver in town changes route.
 pub data Count { cars: Int, is_fresh: Bool = true }
 
@@ -156,14 +164,7 @@ pub fn Game.pass_time(edit self) {
   claim old @is_settled or @traffic.unrest() < (old @traffic).unrest()
 
   // A refusal was about where she and the cars were, and either may move.
-  if @news is :nobody_to_ask
-      | :needs_a_road
-      | :no_cones_left
-      | :no_cone_out
-      | :already_closed
-      | :would_cut_off(_) {
-    @news = :nothing
-  }
+  if is_refusal(@news) { @news = :nothing }
 
   var traffic = @traffic
   traffic.step()
@@ -265,7 +266,7 @@ pub fn Game.take_tip(edit self) {
 pub fn Game.tipped_roads(self) -> [Size] { @town.closures[..max(@tips_taken - 1, 0)] }
 
 // Lets go of what she was last told, so that the state of the traffic is reported in its place.
-pub fn Game.move_on(edit self) { @news = :nothing }
+pub fn Game.dismiss_news(edit self) { @news = :nothing }
 
 // Sets a cone down on her road, or picks up the one that's there.
 pub fn Game.use_cone(edit self) {
@@ -275,51 +276,58 @@ pub fn Game.use_cone(edit self) {
     @news is :needs_a_road and @traffic == old @traffic
   }
 
-  road = @road() else {
-    @news = :needs_a_road
-    return
-  }
+  // A refusal changes nothing but what she's told.
+  claim @news is :closed(_, _) | :reopened(_) or identical(self, Game { ..old self, news: @news })
 
   var traffic = @traffic
-  @news = if traffic.closed.has(road) {
-    pick_up(edit traffic, road)
+  news = set_down_or_pick_up(edit traffic, @road())
+  @change_cones(news, traffic)
+}
+
+fn set_down_or_pick_up(edit traffic: Traffic, her_road: Size?) -> News {
+  claim if her_road is some(road) {
+    tells_what_happened(result, road, old traffic, traffic)
   } else {
-    set_down(edit traffic, road)
+    result is :needs_a_road and traffic == old traffic
   }
 
-  @change_cones(traffic)
-}
-
-// A change of cones is judged against the total when the traffic was last settled.
-fn Game.change_cones(edit self, take traffic: Traffic) {
-  proved require traffic.has_same_town_as(@traffic)
-  claim @traffic == traffic and @logbook.gains_at_most(traffic, old @logbook)
-
-  if @is_settled and traffic.closed != @traffic.closed {
-    @baseline_seconds = @traffic.total_seconds()
+  road = her_road else return :needs_a_road
+  if traffic.closed.has(road) {
+    traffic.reopen(road)
+    return :reopened(road)
   }
-
-  @set_traffic(traffic)
-}
-
-fn pick_up(edit traffic: Traffic, road: Size) -> News {
-  traffic.reopen(road)
-  :reopened(road)
-}
-
-fn set_down(edit traffic: Traffic, road: Size) -> News {
-  require not traffic.closed.has(road)
-  claim tells_what_happened(result, road, old traffic, traffic)
 
   diverted = traffic.cars_on(road)
-  traffic.close(road) catch e {
+  refusal_of(() => traffic.close(road)) else :closed(road, diverted)
+}
+
+// Tries to close a road, and returns why it can't be, if it can't.
+inline fn refusal_of(close: fn() fails NoConesLeft | CutOff) -> News? {
+  close() catch e {
     return match e {
       NoConesLeft(_) => :no_cones_left
       CutOff(cut_off) => :would_cut_off(cut_off.journey)
     }
   }
 
-  :closed(road, diverted)
+  none
+}
+
+// Tells her what came of Space or `m`, and puts the new traffic in place unless she was refused.
+fn Game.change_cones(edit self, news: News, take traffic: Traffic) {
+  proved require traffic.has_same_town_as(@traffic)
+  claim if is_refusal(news) {
+    identical(self, Game { ..old self, news })
+  } else {
+    @news == news and @traffic == traffic and @logbook.gains_at_most(traffic, old @logbook)
+  }
+
+  @news = news
+  if is_refusal(news) { return }
+
+  // The change is judged against the total when the traffic was last settled.
+  if @is_settled { @baseline_seconds = @traffic.total_seconds() }
+  @set_traffic(traffic)
 }
 
 // This news is true of using a cone on her road.
@@ -358,8 +366,8 @@ pub fn Game.move_cone(edit self) {
   claim @news is :moved(_, _, _) or identical(self, Game { ..old self, news: @news })
 
   var traffic = @traffic
-  @news = move_latest(edit traffic, @road())
-  if @news is :moved(_, _, _) { @change_cones(traffic) }
+  news = move_latest(edit traffic, @road())
+  @change_cones(news, traffic)
 }
 
 fn move_latest(edit traffic: Traffic, her_road: Size?) -> News {
@@ -370,14 +378,7 @@ fn move_latest(edit traffic: Traffic, her_road: Size?) -> News {
   if traffic.closed.has(road) { return :already_closed }
 
   diverted = traffic.cars_on(road)
-  traffic.move_cone(road) catch e {
-    return match e {
-      NoConesLeft(_) => panic("moving a cone needs no spare one")
-      CutOff(cut_off) => :would_cut_off(cut_off.journey)
-    }
-  }
-
-  :moved(latest, road, diverted)
+  refusal_of(() => traffic.move_cone(road)) else :moved(latest, road, diverted)
 }
 
 // This news is true of moving her latest cone to where she is.

@@ -12,10 +12,11 @@ import ./words
 // i═══j───k───l
 fn first_town() -> Game { Game(town.load(1)) }
 
-// Puts her in the middle of a road, with no time passing.
+// Puts her in the middle of a road, counting its cars, with no time passing.
 fn Game.stand_on(edit self, index: Size) {
   road = @traffic.roads[index]
   @spot = walk.spot_between(road.from, road.to, 2)
+  @count_cars()
 }
 
 fn Game.use_cone_on(edit self, road: Size) {
@@ -25,7 +26,6 @@ fn Game.use_cone_on(edit self, road: Size) {
 
 fn Game.move_cone_to(edit self, road: Size) {
   @stand_on(road)
-  @count_cars()
   @move_cone()
 }
 
@@ -432,7 +432,7 @@ test "she resumes from every spot that she can walk to, with every tip taken" {
   set_time_limit(120s)
   var start = Game(town.load(each(1..=8)))
   for _ in 0..9 { start.take_tip() }
-  start.move_on()
+  start.dismiss_news()
   var reached = Set.of([start.spot]), waiting: List<Game> = [start]
   while waiting.pop() is some(game) {
     expect Game.resume(game.town, game.saved()) == game

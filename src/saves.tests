@@ -8,10 +8,10 @@ fn sample() -> App {
   app.game.walk(:east)
   app.game.use_cone()
   settle(edit app.game)
-  app.game.move_on()
+  app.game.dismiss_news()
   app.travel(1)
   app.game.take_tip()
-  app.game.move_on()
+  app.game.dismiss_news()
   app
 }
 

@@ -93,7 +93,7 @@ fn handle_keys(edit app: App) {
   if ui.is_pressed(:char('t')) { app.game.take_tip() }
   if ui.is_pressed(:char('b')) { app.chosen_trial = 0 }
   if ui.is_pressed(:char('?')) { app.is_reading_help = true }
-  if ui.is_pressed(:escape) { app.game.move_on() }
+  if ui.is_pressed(:escape) { app.game.dismiss_news() }
   if ui.is_pressed(:char('r')) { app.game.start_over() }
   if ui.is_pressed(:char('n')) { app.travel(1) }
   if ui.is_pressed(:char('p')) { app.travel(-1) }
