@@ -1,5 +1,5 @@
 // Her work in one town: where she is, and what she can do. This knows nothing about the screen.
-part resuming
+part cones, inquiries, news, resuming
 
 import ./logbook { Logbook }
 import ./score { Stars }
@@ -8,34 +8,6 @@ import ./traffic {
   CutOff, Driver, Journey, NoConesLeft, SavedTraffic, Traffic, has_no_route, with_latest_moved,
 }
 import ./walk { Direction, Spot }
-
-// The last thing that happened that she should be told about.
-pub type News =
-  | nothing
-  | arrived
-  | closed(road: Size, diverted: Int)
-  | reopened(road: Size)
-  | moved(from: Size, to: Size, diverted: Int)
-  | asked(driver: Size)
-  | nobody_to_ask
-  | tip
-  | needs_a_road
-  | no_cones_left
-  | no_cone_out
-  | already_closed
-  | would_cut_off(Journey)
-  | went_back
-
-// She couldn't do what she tried to, and nothing has changed.
-table is_refusal(news: News) -> Bool {
-  :nobody_to_ask or :needs_a_road or :no_cone_out         => true
-  :no_cones_left or :already_closed or :would_cut_off(_)  => true
-  :closed(_, _) or :reopened(_) or :moved(_, _, _)        => false
-  :nothing or :arrived or :asked(_) or :tip or :went_back => false
-}
-
-// A line of her notebook. It's fresh until any driver in town changes route.
-pub data Count { cars: Int, is_fresh: Bool = true }
 
 pub type Game {
   pub readonly town: Town,
@@ -199,233 +171,4 @@ fn Game.set_traffic(edit self, take traffic: Traffic) {
   }
 
   @count_cars()
-}
-
-fn Game.count_cars(edit self) {
-  claim every road in @spot.roads_in_sight(@traffic.roads) {
-    @notebook.get(road) is some(count) and count.is_fresh
-  }
-
-  for road in @spot.roads_in_sight(@traffic.roads) {
-    @notebook[road] = Count { cars: @traffic.cars_on(road) }
-  }
-}
-
-// Stops a driver on a road that she can see. Asking again finds one who goes another way, until
-// she has heard every route and starts over.
-pub fn Game.ask(edit self) {
-  claim @news is :nobody_to_ask or (@interviewee() is some(driver) and @can_see(driver))
-
-  // She only hears the same route twice running if there's no other to hear.
-  claim if @interviewee() == (old self).interviewee() {
-    every driver in @traffic.drivers { not @can_see(driver) or driver == @interviewee() }
-  }
-
-  candidates = @one_driver_per_route()
-
-  // The driver she last asked may have joined another's route since, so she goes on from that one.
-  last = if @news is :asked(driver) { Int(@first_on_route_of(driver)) } else { -1 }
-  next = candidates.first_where(driver => driver > last) else candidates.first()
-  @news = if next is some(driver) { :asked(driver) } else { :nobody_to_ask }
-}
-
-fn Game.one_driver_per_route(self) -> List<Size> {
-  claim every i in 1..result.size { result[i - 1] < result[i] }
-  claim every index in result {
-    @traffic.drivers.get(index) is some(driver)
-      and @can_see(driver)
-      and @traffic.drivers.find(driver) == index
-  }
-
-  claim every driver in @traffic.drivers {
-    if @can_see(driver) {
-      any index in result { @traffic.drivers.get(index) == driver }
-    }
-  }
-
-  in_sight = @spot.roads_in_sight(@traffic.roads)
-  var found = List<Size>()
-  for index, driver in @traffic.drivers {
-    is_passing = in_sight.any(road => driver.route.roads.has(road))
-    if is_passing and @first_on_route_of(index) == index { found.push(index) }
-  }
-
-  found
-}
-
-fn Game.first_on_route_of(self, driver: Size) -> Size {
-  @traffic.drivers.find(@traffic.drivers[driver]) else panic("he's on his own route")
-}
-
-pub fn Game.take_tip(edit self) {
-  if @tips_taken <= @town.closures.size { @tips_taken += 1 }
-  @news = :tip
-}
-
-// The tested closures that she has been told about.
-pub fn Game.tipped_roads(self) -> [Size] { @town.closures[..max(@tips_taken - 1, 0)] }
-
-// Lets go of what she was last told, so that the state of the traffic is reported in its place.
-pub fn Game.dismiss_news(edit self) { @news = :nothing }
-
-// Sets a cone down on her road, or picks up the one that's there.
-pub fn Game.use_cone(edit self) {
-  claim if (old self).road() is some(road) {
-    tells_what_happened(@news, road, old @traffic, @traffic)
-  } else {
-    @news is :needs_a_road and @traffic == old @traffic
-  }
-
-  // A refusal changes nothing but what she's told.
-  claim @news is :closed(_, _) | :reopened(_) or identical(self, Game { ..old self, news: @news })
-
-  var traffic = @traffic
-  news = set_down_or_pick_up(edit traffic, @road())
-  @change_cones(news, traffic)
-}
-
-fn set_down_or_pick_up(edit traffic: Traffic, her_road: Size?) -> News {
-  claim if her_road is some(road) {
-    tells_what_happened(result, road, old traffic, traffic)
-  } else {
-    result is :needs_a_road and traffic == old traffic
-  }
-
-  road = her_road else return :needs_a_road
-  if traffic.closed.has(road) {
-    traffic.reopen(road)
-    return :reopened(road)
-  }
-
-  diverted = traffic.cars_on(road)
-  refusal_of(() => traffic.close(road)) else :closed(road, diverted)
-}
-
-// Tries to close a road, and returns why it can't be, if it can't.
-inline fn refusal_of(close: fn() fails NoConesLeft | CutOff) -> News? {
-  close() catch e {
-    return match e {
-      NoConesLeft(_) => :no_cones_left
-      CutOff(cut_off) => :would_cut_off(cut_off.journey)
-    }
-  }
-
-  none
-}
-
-// Tells her what came of Space or `m`, and puts the new traffic in place unless she was refused.
-fn Game.change_cones(edit self, news: News, take traffic: Traffic) {
-  proved require traffic.has_same_town_as(@traffic)
-  claim if is_refusal(news) {
-    identical(self, Game { ..old self, news })
-  } else {
-    @news == news and @traffic == traffic and @logbook.gains_at_most(traffic, old @logbook)
-  }
-
-  @news = news
-  if is_refusal(news) { return }
-
-  // The change is judged against the total when the traffic was last settled.
-  if @is_settled { @baseline_seconds = @traffic.total_seconds() }
-  @set_traffic(traffic)
-}
-
-// This news is true of using a cone on her road.
-spec fn tells_what_happened(news: News, her_road: Size, before: Traffic, after: Traffic) -> Bool {
-  if before.closed.has(her_road) {
-    return news == :reopened(her_road)
-      and after.closed == before.closed.filter(other => other != her_road)
-      and after.drivers == before.drivers
-  }
-
-  match news {
-    :closed(road, diverted) => road == her_road
-      and after.closed == before.closed + [road]
-      and diverted == before.drivers.count(driver => driver.route.roads.has(road))
-      and after.snapshot().has_diverted(road, before.drivers)
-    :would_cut_off(journey) => after == before
-      and before.drivers.any(driver => driver.journey == journey)
-      and has_no_route(before.roads, before.closed + [her_road], journey)
-    :no_cones_left => after == before and before.closed.size == 6
-    else => false
-  }
-}
-
-// Moves her latest cone to the road that she's on.
-pub fn Game.move_cone(edit self) {
-  claim tells_of_the_move(@news, (old self).road(), old @traffic, @traffic)
-
-  // As many cones are out as before, and all but the latest are where they were.
-  claim @traffic.closed.size == (old @traffic).closed.size
-  claim every i in 0..@traffic.closed.size - 1 { @traffic.closed[i] == (old @traffic).closed[i] }
-
-  // No trial comes from the moment when the cone is in her hand.
-  claim @logbook.gains_at_most(@traffic, old @logbook)
-
-  // A refusal changes nothing but what she's told.
-  claim @news is :moved(_, _, _) or identical(self, Game { ..old self, news: @news })
-
-  var traffic = @traffic
-  news = move_latest(edit traffic, @road())
-  @change_cones(news, traffic)
-}
-
-fn move_latest(edit traffic: Traffic, her_road: Size?) -> News {
-  claim tells_of_the_move(result, her_road, old traffic, traffic)
-
-  latest = traffic.closed.last() else return :no_cone_out
-  road = her_road else return :needs_a_road
-  if traffic.closed.has(road) { return :already_closed }
-
-  diverted = traffic.cars_on(road)
-  refusal_of(() => traffic.move_cone(road)) else :moved(latest, road, diverted)
-}
-
-// This news is true of moving her latest cone to where she is.
-spec fn tells_of_the_move(news: News, her_road: Size?, before: Traffic, after: Traffic) -> Bool {
-  if before.closed.is_empty() { return news is :no_cone_out and after == before }
-  road = her_road else return news is :needs_a_road and after == before
-  if before.closed.has(road) { return news is :already_closed and after == before }
-
-  closed = with_latest_moved(before.closed, road)
-  match news {
-    :moved(from, to, diverted) => from == before.closed.last()
-      and to == road
-      and after.closed == closed
-      and diverted == before.drivers.count(driver => driver.route.roads.has(road))
-      and after.snapshot().has_diverted(road, before.drivers)
-    :would_cut_off(journey) => after == before
-      and before.drivers.any(driver => driver.journey == journey)
-      and has_no_route(before.roads, closed, journey)
-    else => false
-  }
-}
-
-// The news is true of the town as it is now, and not just as it was when she was told.
-spec fn Game.is_news_true(self) -> Bool {
-  match @news {
-    :closed(road, _) => @traffic.closed.has(road)
-    :reopened(road) => not @traffic.closed.has(road)
-    :moved(from, to, _) => not @traffic.closed.has(from) and @traffic.closed.has(to)
-    :nobody_to_ask => every driver in @traffic.drivers { not @can_see(driver) }
-    :needs_a_road => @road() is none
-    :no_cones_left => @traffic.closed.size == 6
-    :no_cone_out => @traffic.closed.is_empty()
-    :already_closed => @road() is some(road) and @traffic.closed.has(road)
-    :would_cut_off(journey) =>
-      @road() is some(road) and has_no_route(@traffic.roads, @traffic.closed + [road], journey)
-    :went_back =>
-      @is_settled and @logbook.trials.any(trial => trial.traffic.snapshot() == @traffic.snapshot())
-    // These are history, or else their words are worked out each time that they're shown.
-    :nothing | :arrived | :asked(_) | :tip => true
-  }
-}
-
-spec fn Game.can_see(self, driver: Driver) -> Bool {
-  any road in @spot.roads_in_sight(@traffic.roads) { driver.route.roads.has(road) }
-}
-
-// The driver whose answer she's being shown.
-spec fn Game.interviewee(self) -> Driver? {
-  if @news is :asked(index) { @traffic.drivers.get(index) } else { none }
 }
