@@ -4,6 +4,9 @@ import ./atlas { blueprints }
 import ./game { Game, SavedGame }
 import ./town { TownNumber }
 
+// In the logbook, `chosen` is her place in its list.
+pub type Page = help | streets | logbook(chosen: Size)
+
 pub type App {
   pub readonly number: TownNumber,
   pub game: Game,
@@ -11,9 +14,7 @@ pub type App {
   pub readonly left: Map<TownNumber, Game> = Map(),
   // Time is passing by itself, until the traffic settles or she does something else.
   pub is_waiting: Bool = false,
-  pub is_reading_help: Bool = true,
-  // Her place in the logbook's list, while it's open.
-  pub chosen_trial: Size? = none,
+  pub page: Page = :help,
   // The latest try at saving failed.
   pub has_save_failed: Bool = false,
 }
@@ -62,13 +63,14 @@ pub fn App.keep_waiting(edit self) {
 
 // Moves this far down the open logbook, unless that's past an end.
 pub fn App.choose_trial(edit self, distance: Int) {
-  chosen = @chosen_trial else return
-  if 0 <= chosen + distance < @game.logbook.trials.size { @chosen_trial = chosen + distance }
+  :logbook(chosen) = @page else return
+  if 0 <= chosen + distance < @game.logbook.trials.size { @page = :logbook(chosen + distance) }
 }
 
 // Closes the logbook, and goes back to the chosen trial if there is one.
 pub fn App.go_back(edit self) {
-  chosen = @chosen_trial.take() else return
+  :logbook(chosen) = @page else return
+  @page = :streets
   if not @game.logbook.trials.is_empty() { @game.go_back(chosen) }
 }
 

@@ -14,7 +14,7 @@ pub data Screen { app: App, session: ui.Session }
 // A new game, with the help closed.
 pub fn Screen.new(number: TownNumber = 1) -> Screen {
   var app = App(number)
-  app.is_reading_help = false
+  app.page = :streets
   Screen { app, session: ui.Session.new((80, 24)) }
 }
 

@@ -37,19 +37,17 @@ pub fn show(edit app: App) {
   claim app.stars_earned() >= (old app).stars_earned()
 
   if ui.is_pressed(:char('q')) { ui.quit() }
-  if app.is_reading_help {
-    handle_help_keys(edit app)
-  } else if app.chosen_trial is not none {
-    handle_logbook_keys(edit app)
-  } else {
-    handle_keys(edit app)
+  match app.page {
+    :help => handle_help_keys(edit app)
+    :streets => handle_street_keys(edit app)
+    :logbook(_) => handle_logbook_keys(edit app)
   }
 
   // Each tick also has the cars drawn again.
   if ui.every("tick", tick) and app.is_waiting { app.keep_waiting() }
   elapsed = ui.elapsed()
   ui.canvas((edit frame) => {
-    var page = if app.is_reading_help { help.draw((columns, rows)) } else { draw(app, elapsed) }
+    var page = draw_page(app, elapsed)
     if app.has_save_failed { put_save_warning(edit page) }
     put_centered(edit frame, page)
   })
@@ -58,7 +56,7 @@ pub fn show(edit app: App) {
 fn handle_help_keys(edit app: App) {
   closing_keys: List<tui.Key> = [:enter, :escape, :char(' '), :char('?')]
   for key in closing_keys {
-    if ui.is_pressed(key) { app.is_reading_help = false }
+    if ui.is_pressed(key) { app.page = :streets }
   }
 }
 
@@ -70,11 +68,11 @@ fn handle_logbook_keys(edit app: App) {
   }
 
   if ui.is_pressed(:enter) { app.go_back() }
-  if ui.is_pressed(:escape) { app.chosen_trial = none }
-  if ui.is_pressed(:char('b')) { app.chosen_trial = none }
+  if ui.is_pressed(:escape) { app.page = :streets }
+  if ui.is_pressed(:char('b')) { app.page = :streets }
 }
 
-fn handle_keys(edit app: App) {
+fn handle_street_keys(edit app: App) {
   // Any key ends a wait, and then does what it usually does.
   ui.intercept_keys(_ => {
     app.is_waiting = false
@@ -91,8 +89,8 @@ fn handle_keys(edit app: App) {
   if ui.is_pressed(:char('w')) { app.start_waiting() }
   if ui.is_pressed(:char('a')) { app.game.ask() }
   if ui.is_pressed(:char('t')) { app.game.take_tip() }
-  if ui.is_pressed(:char('b')) { app.chosen_trial = 0 }
-  if ui.is_pressed(:char('?')) { app.is_reading_help = true }
+  if ui.is_pressed(:char('b')) { app.page = :logbook(0) }
+  if ui.is_pressed(:char('?')) { app.page = :help }
   if ui.is_pressed(:escape) { app.game.dismiss_news() }
   if ui.is_pressed(:char('r')) { app.game.start_over() }
   if ui.is_pressed(:char('n')) { app.travel(1) }
@@ -114,16 +112,16 @@ fn put_wrapped(edit frame: Frame, column: Int, row: Int, width: Size, text: Str)
   for line, runs in tui.wrap([Run { text }], width) { frame.put_row(column, row + line, runs) }
 }
 
-fn draw(app: App, elapsed: Duration) -> Frame {
+fn draw_page(app: App, elapsed: Duration) -> Frame {
   var frame = Frame.new((columns, rows))
-  put_heading(edit frame, app)
-  put_legend(edit frame, 19)
-  if app.chosen_trial is some(chosen) {
-    put_logbook(edit frame, app.game, chosen)
-  } else {
-    put_streets(edit frame, app.game, elapsed)
+  match app.page {
+    :help => return help.draw((columns, rows))
+    :streets => put_streets(edit frame, app.game, elapsed)
+    :logbook(chosen) => put_logbook(edit frame, app.game, chosen)
   }
 
+  put_heading(edit frame, app)
+  put_legend(edit frame, 19)
   frame
 }
 
