@@ -1,15 +1,37 @@
-// Draws the logbook's list of trials, which takes the panel's place.
+// The logbook's page: the list of trials in the panel's place, and the chosen one on the map.
 import extra/tui { Frame }
+import ./game { Game }
+import ./layout { Contents }
 import ./logbook { Trial }
+import ./map_view
 import ./names
 import ./palette
+import ./words
 
-const size = (22, 18)
+const list_size = (22, 18)
 const first_row = 2
-const trials_shown = size.1 - first_row
+const trials_shown = list_size.1 - first_row
 
-pub fn draw(trials: [Frozen<Trial>], chosen: Size) -> Frame {
-  var frame = Frame.new(size)
+const key_reminder = "↓↑ choose  Enter go back to this trial  Esc or b close  q quit"
+
+pub fn contents(game: Game, chosen: Size) -> Contents {
+  trials = game.logbook.ranked()
+  (map, caption, message) = if trials.is_empty() {
+    (map_view.draw_still(game, game.traffic), words.empty_logbook, words.how_to_enter_a_trial)
+  } else {
+    trial = trials[chosen].value
+    (
+      map_view.draw_still(game, trial.traffic),
+      words.verdict_on(game.town, trial),
+      words.closures_in(game.town, trial),
+    )
+  }
+
+  Contents { map, beside_map: draw_list(trials, chosen), caption, message, keys: key_reminder }
+}
+
+fn draw_list(trials: [Frozen<Trial>], chosen: Size) -> Frame {
+  var frame = Frame.new(list_size)
   frame.put(0, 1, "Logbook", palette.strong)
   if trials.is_empty() { return frame }
   frame.append("  {chosen + 1} of {trials.size}", palette.faint)

@@ -31,24 +31,24 @@ fn Sheet.put(edit self, spot: Spot, text: Str, style: Style, right: Int = 0, bel
 
 // `elapsed` only moves the arrows along. The traffic itself changes when she takes a step.
 pub fn draw(game: Game, elapsed: Duration) -> Frame {
-  var sheet = blank_sheet(game.traffic.roads)
-  for index in 0..game.traffic.roads.size {
-    sheet.draw_road(game.traffic, index)
-    sheet.draw_cars(game.traffic, index, elapsed)
-  }
-
-  for index, count in game.notebook { sheet.draw_count(game.traffic.roads[index], count) }
-  if game.news is :asked(driver) { sheet.draw_route(game.traffic, driver) }
-  for index in game.tipped_roads() { sheet.draw_tip(game.traffic.roads[index]) }
-  sheet.draw_places(game)
-  sheet.put(game.spot, "@", palette.worker)
-  sheet.frame
+  draw_town(game, game.traffic, (edit sheet) => {
+    for index in 0..game.traffic.roads.size { sheet.draw_cars(game.traffic, index, elapsed) }
+    for index, count in game.notebook { sheet.draw_count(game.traffic.roads[index], count) }
+    if game.news is :asked(driver) { sheet.draw_route(game.traffic, driver) }
+    for index in game.tipped_roads() { sheet.draw_tip(game.traffic.roads[index]) }
+  })
 }
 
 // A still picture of the town with this traffic's cones and jams, for the logbook.
 pub fn draw_still(game: Game, traffic: Traffic) -> Frame {
+  draw_town(game, traffic, (edit _) => {})
+}
+
+// What `add_marks` draws goes over the roads, and under the places and her.
+fn draw_town(game: Game, traffic: Traffic, add_marks: fn(edit Sheet)) -> Frame {
   var sheet = blank_sheet(traffic.roads)
   for index in 0..traffic.roads.size { sheet.draw_road(traffic, index) }
+  add_marks(edit sheet)
   sheet.draw_places(game)
   sheet.put(game.spot, "@", palette.worker)
   sheet.frame

@@ -1,5 +1,6 @@
-// What places, roads and times are called on the screen.
+// How places, roads, stars and times are written on the screen.
 import ./roads { Junction }
+import ./score { Stars, max_stars }
 import ./town { Town }
 
 // Each has four letters, so that it fits between two roads on the map.
@@ -38,6 +39,9 @@ pub fn road(town: Town, index: Size) -> Text {
   name = road_names.words().get(index) else panic("the grid has no more roads")
   "{name} {town.opening.roads[index].kind.title}"
 }
+
+// As in ★★☆.
+pub fn stars(count: Stars) -> Text { "★".repeat(count) + "☆".repeat(max_stars - count) }
 
 // A journey's time, as in 7:05.
 pub fn minutes(seconds: Int) -> Text { "{seconds / 60}:{(seconds % 60).zero_pad(2)}" }

@@ -3,7 +3,7 @@ import extra/tui { Frame, Style }
 import ./game { Game }
 import ./names
 import ./palette
-import ./score { Stars, max_stars }
+import ./score { max_stars }
 import ./traffic { Journey, cone_count }
 
 const width = 21
@@ -29,7 +29,7 @@ pub fn draw(game: Game) -> Frame {
     edit frame,
     6,
     if game.is_settled { "Settled" } else { "Shifting…" },
-    stars(game.stars),
+    names.stars(game.stars),
     palette.star,
   )
 
@@ -43,8 +43,6 @@ pub fn draw(game: Game) -> Frame {
   for index, commute in game.town.commutes { put_commute(edit frame, 11 + index, game, commute) }
   frame
 }
-
-pub fn stars(count: Stars) -> Text { "★".repeat(count) + "☆".repeat(max_stars - count) }
 
 fn put_figure(edit frame: Frame, row: Int, label: Str, figure: Str, style: Style) {
   frame.put(0, row, label, palette.plain)

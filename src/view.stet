@@ -1,28 +1,20 @@
-// What the screen shows, and what each key does.
+// What each key does, and which page is drawn.
 import extra/term_ui as ui
-import extra/tui { Frame, Run }
+import extra/tui { Frame }
 import ./app { App }
-import ./atlas { blueprints }
 import ./game { Game }
 import ./help
+import ./layout { Contents }
 import ./logbook_view
 import ./map_view
-import ./names
-import ./palette
 import ./panel
-import ./roads { Kind }
-import ./score
 import ./walk { Direction }
 import ./words
 
-const columns = 80
-const rows = 24
 const tick = 100ms
 
 const key_reminder =
   "←↓↑→ walk  a ask  space cone  w wait  t tip  b logbook  n next  ? help  q quit"
-
-const logbook_reminder = "↓↑ choose  Enter go back to this trial  Esc or b close  q quit"
 
 table keys_for(direction: Direction) -> [tui.Key; 2] {
   :north => [:up, :char('k')]
@@ -48,8 +40,8 @@ pub fn show(edit app: App) {
   elapsed = ui.elapsed()
   ui.canvas((edit frame) => {
     var page = draw_page(app, elapsed)
-    if app.has_save_failed { put_save_warning(edit page) }
-    put_centered(edit frame, page)
+    if app.has_save_failed { layout.put_save_warning(edit page) }
+    layout.put_centered(edit frame, page)
   })
 }
 
@@ -99,79 +91,20 @@ fn handle_street_keys(edit app: App) {
   if ui.is_pressed(:char('m')) { app.game.move_cone() }
 }
 
-fn put_centered(edit frame: Frame, screen: Frame) {
-  if frame.columns < columns or frame.rows < rows {
-    advice = "Make the window at least {columns} by {rows}, or press q to quit."
-    put_wrapped(edit frame, 0, 0, frame.columns, advice)
-  } else {
-    frame.put_frame((frame.columns - columns) / 2, (frame.rows - rows) / 2, screen)
-  }
-}
-
-fn put_wrapped(edit frame: Frame, column: Int, row: Int, width: Size, text: Str) {
-  for line, runs in tui.wrap([Run { text }], width) { frame.put_row(column, row + line, runs) }
-}
-
 fn draw_page(app: App, elapsed: Duration) -> Frame {
-  var frame = Frame.new((columns, rows))
   match app.page {
-    :help => return help.draw((columns, rows))
-    :streets => put_streets(edit frame, app.game, elapsed)
-    :logbook(chosen) => put_logbook(edit frame, app.game, chosen)
-  }
-
-  put_heading(edit frame, app)
-  put_legend(edit frame, 19)
-  frame
-}
-
-fn put_streets(edit frame: Frame, game: Game, elapsed: Duration) {
-  frame.put_frame(0, 1, map_view.draw(game, elapsed))
-  frame.put_frame(map_view.size.0, 1, panel.draw(game))
-  frame.put(1, 20, words.whereabouts(game), palette.strong)
-  put_wrapped(edit frame, 1, 21, columns - 2, words.news(game))
-  frame.put(1, 23, key_reminder, palette.faint)
-}
-
-fn put_logbook(edit frame: Frame, game: Game, chosen: Size) {
-  trials = game.logbook.ranked()
-  frame.put_frame(map_view.size.0, 1, logbook_view.draw(trials, chosen))
-  frame.put(1, 23, logbook_reminder, palette.faint)
-  if trials.is_empty() {
-    frame.put_frame(0, 1, map_view.draw_still(game, game.traffic))
-    frame.put(1, 20, words.empty_logbook, palette.strong)
-    frame.put(1, 21, words.how_to_enter_a_trial, palette.plain)
-  } else {
-    trial = trials[chosen].value
-    frame.put_frame(0, 1, map_view.draw_still(game, trial.traffic))
-    frame.put(1, 20, words.verdict_on(game.town, trial), palette.strong)
-    put_wrapped(edit frame, 1, 21, columns - 2, words.closures_in(game.town, trial))
+    :help => help.draw((layout.columns, layout.rows))
+    :streets => layout.draw(app, street_contents(app.game, elapsed))
+    :logbook(chosen) => layout.draw(app, logbook_view.contents(app.game, chosen))
   }
 }
 
-fn put_heading(edit frame: Frame, app: App) {
-  frame.put(1, 0, app.game.town.name, palette.strong)
-  frame.append("  town {app.number} of {blueprints.size}", palette.faint)
-  all_stars = score.max_stars * blueprints.size
-  earned = if app.total_stars() == all_stars {
-    "Every town is moving!"
-  } else {
-    "★ {app.total_stars()} of {all_stars}"
+fn street_contents(game: Game, elapsed: Duration) -> Contents {
+  Contents {
+    map: map_view.draw(game, elapsed),
+    beside_map: panel.draw(game),
+    caption: words.whereabouts(game),
+    message: words.news(game),
+    keys: key_reminder,
   }
-
-  frame.put(columns - 1 - earned.char_count(), 0, earned, palette.star)
-}
-
-// This just fits in the heading, between the longest name and "Every town is moving!"
-fn put_save_warning(edit frame: Frame) {
-  frame.put(31, 0, "The game couldn't be saved", palette.warning)
-}
-
-fn put_legend(edit frame: Frame, row: Int) {
-  entries = Kind.all.map(kind => {
-    time = "{names.minutes(kind.seconds_when_empty)}+{kind.seconds_per_car}s"
-    "{kind.across}{kind.across} {kind.name} {time}"
-  })
-
-  frame.put(1, row, "{entries.join("  ")} a car", palette.faint)
 }

@@ -1,5 +1,6 @@
 // The pages, the window, and the keys that have no file of tests of their own.
 import random
+import ./atlas { blueprints }
 import ./on_screen { Screen, screen_after, to_shortcut }
 import ./screen_reading { ShownMap }
 
@@ -135,6 +136,6 @@ test "whatever she does, she's on the map and the news fits its two lines" (seed
   keys = ["hhh", "jjj", "kkk", "lll", "h", "j", " ", " ", "m", "a", "a", "t", "w", "."]
   for _ in 0..15 {
     expect screen.press(keys[rng.below(keys.size)]).count("@") == 1
-    expect tui.wrap([Run { text: words.news(screen.app.game) }], columns - 2).size <= 2
+    expect tui.wrap([tui.Run { text: words.news(screen.app.game) }], layout.columns - 2).size <= 2
   }
 }

@@ -2,7 +2,6 @@
 import ./game { Game }
 import ./logbook { Trial }
 import ./names { minutes }
-import ./panel
 import ./score
 import ./town { Town }
 import ./traffic { Journey }
@@ -134,7 +133,7 @@ pub fn verdict_on(town: Town, trial: Trial) -> Text {
 
   slower = trial.drivers_slower_than(town.opening)
   drivers = if slower == 0 { "no driver" } else { slower.with_noun("driver", "drivers") }
-  stars = panel.stars(score.stars(town, trial.seconds))
+  stars = names.stars(score.stars(town, trial.seconds))
   "{stars}  {difference} on arrival, with {drivers} slower."
 }
 
