@@ -18,7 +18,6 @@ spec fn potential_of(roads: [Road], drivers: [Driver], index: Size) -> Int {
 }
 
 spec fn potential(roads: [Road], drivers: [Driver]) -> Int {
-  require roads.size <= 1 << 48
   claim result >= 0
 
   range_list(0, roads.size).sum(index => potential_of(roads, drivers, index))
@@ -51,7 +50,7 @@ spec fn share_of(roads: [Road], drivers: [Driver], index: Int, road: Size) -> In
 }
 
 proof fn potential_follows_the_mover(roads: [Road], before: [Driver], index: Int, route: Route) {
-  require 0 <= index < before.size, roads.size <= 1 << 48
+  require 0 <= index < before.size
   require before[index].route.never_doubles_back(), route.never_doubles_back()
   require every road in before[index].route.roads { road < roads.size }
   require every road in route.roads { road < roads.size }

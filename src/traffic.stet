@@ -5,6 +5,8 @@ part settling
 import ./roads { Junction, Road }
 import ./routes { Route, Trip, duration }
 
+// The claims spell out 6 and 4, as the rules do, and don't use these two constants. That way, a
+// slip in either one makes a proof fail.
 pub const cone_count = 6
 
 // How many drivers reconsider their routes at each step.
@@ -22,7 +24,7 @@ pub type Traffic {
   pub readonly drivers: List<Driver> = [],
   // The roads that have a cone on them, in the order that they were closed.
   pub readonly closed: List<Size> = [],
-  // The driver who reconsiders next. They take turns, and start over whenever a cone is moved, so
+  // The driver who reconsiders next. They take turns, and start over at any change of cones, so
   // that what a closure does never depends on how long she took to walk there.
   turn: Size = 0,
 }
@@ -145,13 +147,13 @@ pub fn Traffic.quicker_route(self, driver: Size) -> Route? {
 }
 
 fn Traffic.reconsider(edit self, driver: Size) {
+  // Nobody else changes route.
   claim @drivers == rerouted(old @drivers, driver, @drivers[driver].route)
   claim (old self).snapshot().is_selfish_choice(driver, @drivers[driver].route)
 
-  // He stays as he is, or else he alone moves and his journey really is quicker afterward.
+  // He stays as he is, or else his journey really is quicker afterward.
   claim @drivers == old @drivers
-    or (@drivers == rerouted(old @drivers, driver, @drivers[driver].route)
-      and journey_time(@roads, @drivers, driver) < journey_time(@roads, old @drivers, driver))
+    or journey_time(@roads, @drivers, driver) < journey_time(@roads, old @drivers, driver)
 
   claim @drivers == old @drivers or potential(@roads, @drivers) < potential(@roads, old @drivers)
 
@@ -162,10 +164,8 @@ fn Traffic.reconsider(edit self, driver: Size) {
 
 // A few drivers reconsider, one after another, so that each sees what the last one did.
 pub fn Traffic.step(edit self) {
+  // The next four drivers each make a selfish choice, and nobody else changes route.
   claim @is_one_step_after(old self)
-
-  // No more than four drivers change route.
-  claim range_list(0, @drivers.size).count(i => @drivers[i] != (old @drivers)[i]) <= 4
 
   // Settled traffic stays as it is.
   claim if (old self).snapshot().is_everyone_content() { @snapshot() == (old self).snapshot() }
@@ -177,26 +177,17 @@ pub fn Traffic.step(edit self) {
   for done in 0..min(drivers_per_step, @drivers.size) {
     invariant @is_turns_after(before, done)
     invariant if before.snapshot().is_everyone_content() { @drivers == before.drivers }
-    invariant range_list(0, @drivers.size).count(i => @drivers[i] != before.drivers[i]) <= done
     invariant potential(@roads, @drivers) < potential(@roads, before.drivers)
       or (@drivers == before.drivers and every i in 0..@drivers.size {
         place_in_line(i, before.turn, @drivers.size) >= done or before.snapshot().is_content(i)
       })
 
     spec found = @drivers
-    spec count = @drivers.size
-    prove place_in_line(@turn, before.turn, count) == done
+    prove place_in_line(@turn, before.turn, @drivers.size) == done
     @reconsider(@turn)
 
     // The drivers that he found are the ones that the claim judges his choice by.
     prove at_turn_of(@turn, before.turn, before.drivers, @drivers) == found
-
-    proof count_differs_at(
-      range_list(0, count),
-      @turn,
-      i => @drivers[i] != before.drivers[i],
-      i => found[i] != before.drivers[i],
-    )
     @turn = (@turn + 1) % @drivers.size
   }
 }
@@ -236,15 +227,9 @@ pub fn Traffic.close(edit self, road: Size) {
       and has_no_route(@roads, @closed + [road], refusal.journey)
   }
 
-  // Each of the road's drivers takes the quickest open route, given where the cars are by then.
+  // Each of the road's drivers takes the quickest open route, given where the cars are by then,
+  // and nobody else changes route.
   claim if succeeds { @snapshot().has_diverted(road, old @drivers) and @turn == 0 }
-
-  // Nobody else changes route, and nobody changes home or job.
-  claim @drivers.size == (old @drivers).size
-  claim every i, driver in old @drivers {
-    @drivers[i].journey == driver.journey
-      and (driver.route.roads.has(road) or @drivers[i] == driver)
-  }
 
   if @closed.size == cone_count { fail NoConesLeft {} }
 

@@ -63,7 +63,7 @@ test "a driver counts his own car, and doesn't move for a tie" {
   expect traffic.is_settled() and traffic.drivers == before
 }
 
-test "drivers reconsider four at a time, and start over when a cone is moved" {
+test "drivers reconsider four at a time, and start over at any change of cones" {
   var traffic = Traffic.new(List.filled(3, Road { from: 0, to: 7, kind: :lane }), commuters(30))
   for road in [1, 2] { traffic.close(road) }
   traffic.reopen(1)
