@@ -13,7 +13,6 @@ import ./save_file { SaveFile }
 import ./saves
 import ./saving
 import ./town { TownNumber }
-import ./view
 
 // Walk a jammed town, and find the roads that it would be better off without.
 data Options {
@@ -44,7 +43,7 @@ fn run_view(edit app: App, file: SaveFile, screen: terminal.Screen) -> ui.Ending
   // on to the provider before it, which is the Screen's own.
   with ScreenIo = screen.io(), ScreenIo = Display { screen } {
     ui.run(edit app, options, (edit draft, edit provider) => with ui.View = edit provider {
-      saving.save_as_needed(edit draft, file, view.show)
+      saving.show_and_save(edit draft, file)
     })
   }
 }

@@ -10,13 +10,14 @@ import extra/term_ui as ui
 import ./app { App }
 import ./game { Game }
 import ./save_file { SaveFile }
+import ./view
 
 // Runs one pass of the view, and then saves if that's called for.
-pub fn save_as_needed(edit app: App, file: SaveFile, view: fn(edit App)) {
+pub fn show_and_save(edit app: App, file: SaveFile) {
   // Suspending can hang on a frozen terminal, and then a signal would come too late to save.
   is_suspending = is_ctrl_z_pressed()
   before = tally_of(app)
-  view(edit app)
+  view.show(edit app)
   has_gained = tally_of(app) != before
   if has_gained or is_suspending { app.has_save_failed = try_to_save(app, file) is not none }
 }
