@@ -65,6 +65,8 @@ fn handle_logbook_keys(edit app: App) {
 }
 
 fn handle_street_keys(edit app: App) {
+  claim app.stars_earned() >= (old app).stars_earned()
+
   // Any key ends a wait, and then does what it usually does.
   ui.intercept_keys(_ => {
     app.is_waiting = false
