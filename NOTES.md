@@ -26,7 +26,7 @@ None.
 - Time passes only when she steps, stands or waits, and the moving arrows are only a picture. Any key ends a wait.
 - Drivers reconsider in a fixed order, which starts over whenever a cone is set down, picked up or moved. Nothing is random.
 - From a junction she counts, and can ask on, every road that meets there. A count gets a `?` once any driver in town has changed route.
-- The target is the total that earns three stars. Stars go by exact seconds, though the panel's totals are in whole minutes. Tips cost nothing.
+- Stars go by exact seconds, though the panel's totals are in whole minutes. Tips cost nothing.
 - The surveyor says that some cones only help together exactly when one of them, alone in the town as she found it, doesn't lower the total.
 - Any town can be visited at any time.
 - `q` and `r` don't ask first, and keys work even while the window is too small to show the game.
