@@ -28,8 +28,8 @@ None.
 - From a junction she counts, and can ask on, every road that meets there. A count gets a `?` once any driver in town has changed route.
 - Stars go by exact seconds, though the panel's totals are in whole minutes. Tips cost nothing.
 - The surveyor says that some cones only help together exactly when one of them, alone in the town as she found it, doesn't lower the total.
-- Any town can be visited at any time.
 - `q` and `r` don't ask first, and keys work even while the window is too small to show the game.
+- Trials with equal totals are listed by fewest cones, and then by which was entered first.
 - The logbook's map shows the chosen trial's cones and jams in place of her own, with no counts or tips.
 - After going back, as after restarting, there's no verdict on the traffic until she changes her cones.
 - If the save's folder is missing or read-only, the game plays on, and says so when a save fails.

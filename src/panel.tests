@@ -1,8 +1,9 @@
 // The figures beside the map, read back off the screen.
+import ./app { App }
 import ./atlas { blueprints }
 import ./on_screen { Screen, screen_after, to_shortcut }
 import ./playing { worst_closures }
-import ./screen_reading { words_after }
+import ./screen_reading { beside_map, words_after }
 
 test "the panel shows the totals, the cones and each commute" {
   expect screen_after("").contains(
@@ -14,6 +15,19 @@ test "the panel shows the totals, the cones and each commute" {
       "Elms→Mill 30:34 36:31",
     )
   )
+}
+
+test "the example in README.md wins the first town, and the panel reads as it's shown there" {
+  var screen = Screen { ..Screen(), app: App(1) }
+  rows = screen.press("\rllllljjjjjj ").lines()[2..8]
+  expect rows.map(row => beside_map(row)) == [
+    "Total travel time",
+    "On arrival    36h 31m",
+    "Now           30h 34m",
+    "Target        31h 10m",
+    "█████████████████████",
+    "Settled           ★★★",
+  ]
 }
 
 fn bar(filled: Size) -> Text { "█".repeat(filled) + "░".repeat(21 - filled) }

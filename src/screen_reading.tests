@@ -70,16 +70,22 @@ pub fn words_after(text: Str, label: Str) -> List<Text> {
   rest.cut('\n').0.words().map(word => Text(word))
 }
 
+// Returns the part of a line that's to the right of the map.
+pub fn beside_map(line: Str) -> Text {
+  var beside = ""
+  for column, cell in line.trim_end().char_list() {
+    if column >= 58 { beside.push_char(cell) }
+  }
+
+  beside
+}
+
 // Reads the logbook's list off the screen.
 pub fn trials_listed(text: Str) -> List<Text> {
   var listed = List<Text>()
   for line in text.lines()[3..19] {
-    var beside_map = ""
-    for column, cell in line.char_list() {
-      if column >= 58 { beside_map.push_char(cell) }
-    }
-
-    if not beside_map.is_blank() { listed.push(beside_map.words().list().join(" ")) }
+    entry = beside_map(line)
+    if not entry.is_blank() { listed.push(entry.words().list().join(" ")) }
   }
 
   listed
